@@ -3,6 +3,7 @@
 // A path from the top of the knowledge base, such as /guides/setup.md. It's bytes, since a name on
 // Linux needn't be text. A folder's address ends in a slash, and a page's doesn't.
 pub type Address = List<u8>
+pub type PageAddress = Address where it.size > 1 and it[0] == '/' and it[it.size - 1] != '/'
 
 // Each rule replaces the leading part of an address that is its key with its value.
 pub data Table { rules: Map<Address, Address> = Map() }
@@ -14,8 +15,25 @@ pub spec fn matches(prefix: [u8], address: [u8]) -> Bool {
     and (prefix.size == address.size or (prefix.size > 0 and prefix[prefix.size - 1] == '/'))
 }
 
+// Where the rules send an address, if only its first `length` bytes may be matched.
+spec fn sent_within(rules: Map<Address, Address>, address: [u8], length: Int) -> [u8] {
+  if not (0 <= length <= address.size) { return address }
+  if matches(address[..length], address) and rules.get(address[..length]) is some(replacement) {
+    return replacement + address[length..]
+  }
+
+  sent_within(rules, address, length - 1)
+}
+
+// What `resolve` returns, for use in claims.
+pub spec fn Table.destination(self, address: [u8]) -> [u8] {
+  sent_within(@rules, address, address.size)
+}
+
 // Returns where the table sends an address. The answer is final, and isn't looked up again.
 pub fn Table.resolve(self, address: [u8]) -> Address {
+  claim result == @destination(address)
+
   // The longest matching prefix wins.
   claim every prefix, replacement in @rules {
     if matches(prefix, address)
@@ -34,4 +52,14 @@ pub fn Table.resolve(self, address: [u8]) -> Address {
   }
 
   copy address
+}
+
+// Adds a rule for this page alone, unless the table already sends it to `home`.
+pub fn Table.send(edit self, page: PageAddress, home: [u8]) {
+  claim @destination(page) == home
+  claim every other: PageAddress {
+    other == page or @destination(other) == (old self).destination(other)
+  }
+
+  if @resolve(page) != home { @rules[page] = home }
 }

@@ -1,0 +1,96 @@
+fn homes_of(moves: [(Str, Str)]) -> Homes {
+  var homes = Homes()
+  for (from, to) in moves { homes[from.bytes] = to.bytes }
+  homes
+}
+
+fn rules_for(moves: [(Str, Str)]) -> List<Text> {
+  smallest_table(homes_of(moves)).rules
+    .map((from, to) => "{from.utf8_lossy()} > {to.utf8_lossy()}")
+    .sorted()
+}
+
+test "pages that stayed need no rules" {
+  expect rules_for([]).is_empty()
+  expect rules_for([("/a/x", "/a/x"), ("/y", "/y")]).is_empty()
+}
+
+test "a folder that moved takes one rule, and the narrowest that will do" {
+  expect rules_for([("/a/b/x", "/c/b/x"), ("/a/b/y", "/c/b/y")]) == ["/a/b/ > /c/b/"]
+  expect rules_for([("/a/b/x", "/c/b/x"), ("/a/y", "/c/y")]) == ["/a/ > /c/"]
+  expect rules_for([("/a/b/x", "/c/b/x")]) == ["/a/b/x > /c/b/x"]
+}
+
+test "what stayed, was renamed or went elsewhere is an exception" {
+  moves = [
+    ("/a/1", "/b/1"),
+    ("/a/2", "/b/2"),
+    ("/a/3", "/b/3"),
+    ("/a/stayed", "/a/stayed"),
+    ("/a/old", "/b/new"),
+    ("/a/c/1", "/d/1"),
+    ("/a/c/2", "/d/2"),
+  ]
+  expect rules_for(moves)
+    == ["/a/ > /b/", "/a/c/ > /d/", "/a/old > /b/new", "/a/stayed > /a/stayed"]
+}
+
+test "everything can move down a level, or up" {
+  expect rules_for([("/x", "/kb/x"), ("/y", "/kb/y"), ("/kb/x", "/kb/x"), ("/kb/y", "/kb/y")])
+    == ["/x > /kb/x", "/y > /kb/y"]
+  expect rules_for([
+    ("/x", "/kb/x"),
+    ("/y", "/kb/y"),
+    ("/z", "/kb/z"),
+    ("/kb/x", "/kb/x"),
+    ("/kb/y", "/kb/y"),
+    ("/kb/z", "/kb/z"),
+  ]) == ["/ > /kb/", "/kb/ > /kb/"]
+  expect rules_for([("/kb/x", "/x"), ("/kb/y", "/y")]) == ["/kb/ > /"]
+}
+
+test "two folders can trade places" {
+  expect rules_for([("/a/x", "/b/x"), ("/a/y", "/b/y"), ("/b/x", "/a/x"), ("/b/y", "/a/y")])
+    == ["/a/ > /b/", "/b/ > /a/"]
+}
+
+table Folder | path: Str {
+  top        | "/"
+  a          | "/a/"
+  b          | "/b/"
+  a_b        | "/a/b/"
+}
+
+type Name = w | x | y | b
+
+// Tries every choice of rules for the four folders, and adds one for each page that it gets wrong.
+fn fewest_rules(homes: Homes) -> Int {
+  var fewest = homes.size
+  for choice in 0..625 {
+    var redirects = Table {}
+    for i, folder in Folder.all {
+      if Folder.all.get(choice / 5.pow(i) % 5) is some(target) {
+        redirects.rules[folder.path.bytes] = target.path.bytes
+      }
+    }
+
+    wrong = homes.count((page, home) => redirects.resolve(page) != home)
+    fewest = min(fewest, redirects.rules.size + wrong)
+  }
+
+  fewest
+}
+
+test "no table is smaller" (moves: List<(Folder, Folder, List<Name>, Name?)>) {
+  var homes = Homes()
+  for (from, to, names, new_name) in moves {
+    for i, name in names {
+      renamed = if i == 0 { new_name else name } else { name }
+      homes["{from.path}{name.name}".bytes] = "{to.path}{renamed.name}".bytes
+    }
+  }
+
+  redirects = smallest_table(homes)
+  expect homes.all((page, home) => redirects.resolve(page) == home)
+  expect redirects.rules.size == fewest_rules(homes)
+}
