@@ -1,0 +1,126 @@
+// Finds where each surveyed page went, by its identity on disk and then by its contents.
+import ./pages { Clue, Contents, Page, Pages }
+import ./redirects { PageAddress }
+
+pub type Fate =
+  | stayed
+  | moved(to: PageAddress)
+  | unsure(Clue)  // It may be any of this clue's candidates, or a new file at its old address.
+  | vanished
+
+// For each clue, the present pages that a missing page with that clue may have become.
+pub type Candidates = Map<Clue, Set<PageAddress>>
+
+pub data Findings { fates: Map<PageAddress, Fate>, candidates: Candidates }
+
+// Whether there's more to connect two pages than a file number. It's for claims, so it doesn't go
+// through the clues that the code uses.
+pub spec fn is_evidently(was: Page, now: Page) -> Bool {
+  was.contents == now.contents
+    or (was.number == now.number and was.born is not none and was.born == now.born)
+}
+
+pub spec fn is_justified(fate: Fate, address: PageAddress, was: Page, after: Pages) -> Bool {
+  is_in_place = after.get(address) is some(occupant) and is_evidently(was, occupant)
+  match fate {
+    :stayed => after.has(address)
+    :moved(to) => not is_in_place and after.get(to) is some(now) and is_evidently(was, now)
+    :unsure(clue) => not is_in_place and has_clue(was, clue)
+    :vanished => not is_in_place
+  }
+}
+
+spec fn has_clue(page: Page, clue: Clue) -> Bool {
+  clue == page.identity() or clue == :contents(page.contents)
+}
+
+pub spec fn are_genuine(candidates: Candidates, after: Pages) -> Bool {
+  every clue, group in candidates {
+    every address in group { after.get(address) is some(now) and has_clue(now, clue) }
+  }
+}
+
+pub fn find_pages(before: Pages, after: Pages) -> Findings {
+  claim are_genuine(result.candidates, after)
+  claim every address, _ in result.fates { before.has(address) }
+  claim every address, was in before {
+    result.fates.get(address) is some(fate) and is_justified(fate, address, was, after)
+  }
+
+  candidates = index_candidates(before, after)
+  arrivals = clues_of_arrivals(before, after, candidates)
+  var fates = Map<PageAddress, Fate>()
+  for address, was in before {
+    fates[address] = fate_of(address, was, after, candidates, arrivals)
+  }
+
+  Findings { fates, candidates }
+}
+
+// A duplicate or a hard link that was there all along isn't where another page went.
+fn index_candidates(before: Pages, after: Pages) -> Candidates {
+  claim are_genuine(result, after)
+
+  unedited: Set<(Clue, Contents)> = Set.of(before.map((_, was) => (was.identity(), was.contents)))
+  var candidates = Candidates()
+  for address, now in after {
+    previous = before.get(address)
+    if previous?.identity() != now.identity() {
+      candidates.get_or_insert(now.identity(), Set()).add(address)
+    }
+
+    is_accounted_for = (previous is some(was) and was.contents == now.contents)
+      or unedited.has((now.identity(), copy now.contents))
+    if not is_accounted_for {
+      candidates.get_or_insert(:contents(now.contents), Set()).add(address)
+    }
+  }
+
+  candidates
+}
+
+// Returns the clues which show that a present page is a surveyed one, and not a new one.
+fn clues_of_arrivals(before: Pages, after: Pages, candidates: Candidates) -> Set<Clue> {
+  var clues = Set<Clue>()
+  for address, was in before {
+    clues.add(was.identity())
+    if not is_in_place(address, was, after) and best_clue(was, candidates) is some(clue) {
+      clues.add(clue)
+    }
+  }
+
+  clues
+}
+
+fn fate_of(
+  address: PageAddress,
+  was: Page,
+  after: Pages,
+  candidates: Candidates,
+  arrivals: Set<Clue>,
+) -> Fate {
+  proved require are_genuine(candidates, after)
+  claim is_justified(result, address, was, after)
+
+  if is_in_place(address, was, after) { return :stayed }
+
+  // Many editors save a page by putting a new file in its place.
+  may_be_rewritten = after.get(address) is some(occupant)
+    and not arrivals.has(occupant.identity())
+    and not arrivals.has(:contents(occupant.contents))
+
+  clue = best_clue(was, candidates) else return if may_be_rewritten { :stayed } else { :vanished }
+  group = candidates[clue]
+  if group.size == 1 and not may_be_rewritten { :moved(group.keys()[0]) } else { :unsure(clue) }
+}
+
+fn is_in_place(address: PageAddress, was: Page, after: Pages) -> Bool {
+  after.get(address) is some(now)
+    and (now.identity() == was.identity() or now.contents == was.contents)
+}
+
+fn best_clue(was: Page, candidates: Candidates) -> Clue? {
+  if candidates.has(was.identity()) { return was.identity() }
+  if candidates.has(:contents(was.contents)) { return :contents(was.contents) }
+  none
+}

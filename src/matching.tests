@@ -1,0 +1,85 @@
+import ./pages { FileNumber }
+import ./samples { file, reusing, tree, undated }
+
+// Returns each surveyed page's fate, in order.
+fn fates(before: [(Str, Page)], after: [(Str, Page)]) -> Text {
+  findings = find_pages(tree(before), tree(after))
+  findings.fates.values()
+    .map(fate => match fate {
+      :stayed => "stayed"
+      :moved(to) => "to {to.utf8_lossy()}"
+      :unsure(clue) => "maybe {findings.candidates[clue].map(to => to.utf8_lossy()).join(" ")}"
+      :vanished => "vanished"
+    })
+    .join(", ")
+}
+
+test "a page stayed if it's untouched, edited, restored or saved as a new file" {
+  now = each(file(1, "a"), file(1, "edited"), file(2, "a"), file(2, "edited"))
+  expect fates([("/a", file(1, "a"))], [("/a", now)]) == "stayed"
+}
+
+test "a page stayed if a copy or a hard link of it is still there" {
+  before = [("/a", file(1, "a"))]
+  expect fates(before, [("/a", file(each(1, 2), "a")), ("/b", file(1, "a"))]) == "stayed"
+}
+
+test "identity comes before contents" {
+  before = [("/a", file(1, "a"))]
+  expect fates(before, [("/copy", file(2, "a")), ("/b", file(1, "edited"))]) == "to /b"
+  expect fates(before, [("/copy", file(2, "a"))]) == "to /copy"
+}
+
+test "a reused file number isn't a move" {
+  expect fates([("/a", file(1, "a"))], [("/b", reusing(1, "b"))]) == "vanished"
+  expect fates([("/a", undated(1, "a"))], [("/b", undated(1, "b"))]) == "vanished"
+  expect fates([("/a", file(1, "a"))], [("/b", reusing(1, "b")), ("/c", file(2, "a"))]) == "to /c"
+}
+
+test "the same number on another disk is another file" {
+  elsewhere = Page { ..file(1, "b"), number: FileNumber { device: 7, inode: 1 } }
+  expect fates([("/a", file(1, "a"))], [("/b", elsewhere)]) == "vanished"
+}
+
+test "identity tells duplicates apart, even with no births" {
+  before = [("/a", undated(1, "same")), ("/b", undated(2, "same"))]
+  expect fates(before, [("/c", undated(2, "same")), ("/d", undated(1, "same"))]) == "to /d, to /c"
+}
+
+test "several copies or hard links are several possible successors" {
+  before = [("/a", file(1, "a"))]
+  expect fates(before, [("/b", file(2, "a")), ("/c", file(3, "a"))]) == "maybe /b /c"
+  expect fates(before, [("/b", file(1, "a")), ("/c", file(1, "a"))]) == "maybe /b /c"
+}
+
+test "a duplicate or a hard link that's accounted for isn't a successor" {
+  before = [("/a", file(1, "same")), ("/b", file(2, "same"))]
+  expect fates(before, [("/a", file(each(1, 3), "same"))]) == "stayed, vanished"
+  expect fates(before, [("/c", file(1, "same"))]) == "to /c, vanished"
+  expect fates(before, [("/c", file(1, "same")), ("/d", file(3, "same"))]) == "to /c, to /d"
+
+  linked = [("/a", file(1, "same")), ("/b", file(1, "same"))]
+  expect fates(linked, [("/a", file(1, "same")), ("/c", file(1, "same"))]) == "stayed, to /c"
+}
+
+test "duplicates can be merged into one new page" {
+  before = [("/a", file(1, "same")), ("/b", file(2, "same"))]
+  expect fates(before, [("/c", file(3, "same"))]) == "to /c, to /c"
+}
+
+test "pages can take each other's addresses" {
+  before = [("/a", file(1, "a")), ("/b", file(2, "b"))]
+  expect fates(before, [("/a", file(2, "b")), ("/b", file(1, "a"))]) == "to /b, to /a"
+  expect fates(before, [("/b", file(3, "a")), ("/c", file(4, "b"))]) == "to /b, to /c"
+  expect fates(before, [("/b", file(1, "a"))]) == "to /b, vanished"
+}
+
+test "a page that was pasted over another is found there" {
+  before = [("/a", file(1, "a")), ("/b", file(2, "b"))]
+  expect fates(before, [("/b", file(2, "a"))]) == "to /b, stayed"
+}
+
+test "an editor's backup isn't taken for a move" {
+  after = [("/a", file(2, "edited")), ("/a~", file(1, "a"))]
+  expect fates([("/a", file(1, "a"))], after) == "maybe /a~"
+}

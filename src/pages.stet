@@ -1,0 +1,36 @@
+// What's recorded about a page, and the clues by which it's recognized later.
+import system { FileTime }
+import ./redirects { PageAddress }
+
+pub type Pages = Map<PageAddress, Page>
+
+pub data Page {
+  number: FileNumber,
+  born: Int?,  // when the file was created, in nanoseconds since 1970, if the disk records that
+  modified: FileTime,
+  contents: Contents,
+}
+
+// `device` is none for the disk that holds the top folder, since a reboot can renumber disks.
+pub data FileNumber { device: Int?, inode: Int }
+
+pub type Contents =
+  | hashed(sha256: [u8; 32])
+  | empty(name: List<u8>)  // All empty files are alike, so the name stands in for the contents.
+  | link(target: List<u8>)
+
+// Two pages with an equal clue may be the same page. A disk gives a deleted file's number to the
+// next new one, so no clue is a number alone.
+pub type Clue =
+  | birth(FileNumber, born: Int)
+  | untouched(FileNumber, modified: FileTime, Contents)
+  | contents(Contents)
+
+// What a rename keeps. With no time of birth to go by, the file also has to be unchanged.
+pub fn Page.identity(self) -> Clue {
+  if @born is some(born) {
+    :birth(@number, born)
+  } else {
+    :untouched(@number, @modified, @contents)
+  }
+}

@@ -1,0 +1,26 @@
+// Made-up pages for the tests.
+import sha256
+import system { FileTime }
+import ./pages { FileNumber, Page, Pages }
+
+// A file that was born at a time of its own.
+pub fn file(inode: Int, text: Str) -> Page {
+  Page {
+    number: FileNumber { device: none, inode },
+    born: inode,
+    modified: FileTime.from_seconds(0),
+    contents: :hashed(sha256.sha256(text)),
+  }
+}
+
+// A later file that was given a deleted one's number.
+pub fn reusing(inode: Int, text: Str) -> Page { Page { ..file(inode, text), born: inode + 1000 } }
+
+// A file on a disk that doesn't record births.
+pub fn undated(inode: Int, text: Str) -> Page { Page { ..file(inode, text), born: none } }
+
+pub fn tree(files: [(Str, Page)]) -> Pages {
+  var pages = Pages()
+  for (address, page) in files { pages[address.bytes] = page }
+  pages
+}
