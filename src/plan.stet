@@ -1,0 +1,115 @@
+// Compares a knowledge base before and after, and works out its redirects.
+import ./compaction { Homes }
+import ./matching { Fate, Findings, is_evidently }
+import ./pages { Page, Pages }
+import ./redirects { Address, PageAddress, Table }
+
+pub data Plan { findings: Findings, redirects: Table }
+
+pub fn make_plan(before: Pages, after: Pages) -> Plan {
+  claim every address, was in before {
+    result.findings.fates.get(address) is some(fate)
+      and matching.is_justified(fate, address, was, after)
+  }
+
+  // Every page that moved is sent to its new home.
+  claim every address, fate in result.findings.fates {
+    if fate is :moved(to) { result.redirects.destination(address) == to }
+  }
+
+  // A page that stayed put is never redirected.
+  claim every address, was in before {
+    if after.get(address) is some(now) and is_evidently(was, now) {
+      result.redirects.destination(address) == address
+    }
+  }
+
+  // No rule hides a page, unless its address belongs to one that moved.
+  claim every address, _ in after {
+    result.findings.fates.get(address) is some(:moved(_))
+      or result.redirects.destination(address) == address
+  }
+
+  // No bookmark is redirected to an unrelated page, even one that has its page's file number.
+  claim every address, was in before {
+    every other, now in after {
+      if other != address and result.redirects.destination(address) == other {
+        is_evidently(was, now)
+      }
+    }
+  }
+
+  findings = matching.find_pages(before, after)
+  redirects = table_for(findings, after)
+  Plan { findings, redirects }
+}
+
+spec fn is_possible_successor(successor: PageAddress, fate: Fate, findings: Findings) -> Bool {
+  fate is :unsure(clue) and findings.candidates.get(clue) is some(group) and group.has(successor)
+}
+
+fn table_for(findings: Findings, after: Pages) -> Table {
+  claim every address, fate in findings.fates {
+    if fate is :moved(to) { result.destination(address) == to }
+  }
+
+  claim every address, _ in after {
+    findings.fates.get(address) is some(:moved(_)) or result.destination(address) == address
+  }
+
+  claim every address, fate in findings.fates {
+    every other, _ in after {
+      if other != address and result.destination(address) == other {
+        fate is :moved(_) or is_possible_successor(other, fate, findings)
+      }
+    }
+  }
+
+  // A page with no home costs no rule, unless a folder's rule would mislead its readers. Then it's
+  // held at its address. The table is made again, since one rule may hold a whole folder of them.
+  var homes = known_homes(findings, after)
+  loop {
+    invariant are_homes(homes, findings, after)
+
+    redirects = compaction.smallest_table(homes)
+    misled = findings.fates.keys().filter(
+      address => not homes.has(address)
+        and misleads(redirects.resolve(address), findings.fates[address], findings, after)
+    )
+    if misled.is_empty() { return redirects }
+    for address in misled {
+      invariant are_homes(homes, findings, after)
+
+      homes[address] = address
+    }
+  }
+}
+
+// Every page that's there or has moved has a home, and only one that moved has a new one.
+spec fn are_homes(homes: Homes, findings: Findings, after: Pages) -> Bool {
+  (every address, _ in after { homes.has(address) })
+    and (every address, fate in findings.fates {
+      if fate is :moved(to) { homes.get(address) == to }
+    })
+    and every address, home in homes {
+      home == address or findings.fates.get(address) is some(:moved(_))
+    }
+}
+
+fn known_homes(findings: Findings, after: Pages) -> Homes {
+  claim are_homes(result, findings, after)
+
+  var homes = Homes()
+  for address, _ in after { homes[address] = address }
+  for address, fate in findings.fates {
+    if fate is :moved(to) { homes[address] = to }
+  }
+
+  homes
+}
+
+// Whether there's a page at `destination` that isn't one of the possible successors.
+fn misleads(destination: Address, fate: Fate, findings: Findings, after: Pages) -> Bool {
+  after.has(destination)
+    and not (fate is :unsure(clue) and findings.candidates[clue].has(destination))
+}
