@@ -1,0 +1,72 @@
+// Reads the pages that a folder holds now.
+import file_details
+import file_trees { WalkEntry }
+import io
+import sha256 { Sha256 }
+import unix { FileInfo, Metadata }
+import ./pages { Contents, FileNumber, Page, Pages }
+
+const version_control_names: List<Text> = [".git", ".hg", ".svn"]
+
+// Fails if any part can't be read, since its pages would seem to have vanished.
+pub fn scan(path: Path) -> Pages {
+  top = io.Folder.open_to_read(path)
+  top_device = file_details.metadata_of(top).device
+  var pages = Pages()
+  file_trees.walk_in(top, entry => {
+    if version_control_names.any(name => name.bytes == entry.name) { return :skip }
+
+    page = match entry.event {
+      :found(:file) => read_file(entry, top_device)
+      :found(:link) => read_link(entry, top_device)
+      :failed(reason) => fail file_trees.error_at(entry, reason)
+      else => return :enter
+    }
+
+    pages[concat(["/", entry.relative_path])] = page
+    :enter
+  })
+
+  pages
+}
+
+// Everything comes from one open file, so it's all about the same one, even if that's replaced.
+fn read_file(entry: WalkEntry, top_device: Int) -> Page {
+  file = file_trees.open_entry(entry) else fail file_trees.error_at(entry, :changed)
+  file.fail_if_changed(() => {
+    var hash = Sha256.new()
+    file.read_with(chunk => hash.add(chunk))
+    contents: Contents = if hash.size() == 0 { :empty(entry.name) } else { :hashed(hash.digest()) }
+    page_of(file_details.metadata_of(file), top_device, birth_of(file), contents)
+  })
+}
+
+// A link has an address that people bookmark, so it's a page. It's never followed.
+fn read_link(entry: WalkEntry, top_device: Int) -> Page {
+  metadata = file_trees.metadata_of(entry) else fail file_trees.error_at(entry, :changed)
+  page_of(metadata, top_device, none, :link(file_trees.link_target_of(entry)))
+}
+
+fn page_of(metadata: Metadata, top_device: Int, born: Int?, take contents: Contents) -> Page {
+  device = if metadata.device == top_device { none } else { some(metadata.device) }
+  number = FileNumber { device, inode: metadata.inode }
+  Page { number, born, modified: metadata.modified, contents }
+}
+
+fn birth_of(file: io.File) -> Int? {
+  match FileInfo.id_of(file.handle) {
+    :ok(identity) => precise_birth(try identity.created)
+    :unsupported => none
+    :failed(reason) => fail file.error(reason)
+  }
+}
+
+// Some disks give every file a birth of 0, or round it to a second, which is time enough for a
+// number to be reused.
+fn precise_birth(nanoseconds: Int) -> Int? {
+  if nanoseconds % 1_000_000_000 == 0 { none } else { nanoseconds }
+}
+
+expect precise_birth(0) is none
+expect precise_birth(1_800_000_000_000_000_000) is none
+expect precise_birth(1_800_000_000_004_000_000) == 1_800_000_000_004_000_000
