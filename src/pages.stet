@@ -1,13 +1,12 @@
 // What's recorded about a page, and the clues by which it's recognized later.
-import system { FileTime }
 import ./redirects { PageAddress }
 
 pub type Pages = Map<PageAddress, Page>
 
 pub data Page {
   number: FileNumber,
-  born: Int?,  // when the file was created, in nanoseconds since 1970, if the disk records that
-  modified: FileTime,
+  born: Int?,      // when the file was created, in nanoseconds since 1970, if the disk records that
+  modified: i128,  // in nanoseconds too, and anyone may set it to any year
   contents: Contents,
 }
 
@@ -23,7 +22,7 @@ pub type Contents =
 // next new one, so no clue is a number alone.
 pub type Clue =
   | birth(FileNumber, born: Int)
-  | untouched(FileNumber, modified: FileTime, Contents)
+  | untouched(FileNumber, modified: i128, Contents)
   | contents(Contents)
 
 // What a rename keeps. With no time of birth to go by, the file also has to be unchanged.

@@ -1,6 +1,5 @@
 // Made-up pages for the tests.
 import sha256
-import system { FileTime }
 import ./pages { FileNumber, Page, Pages }
 
 // A file that was born at a time of its own.
@@ -8,7 +7,7 @@ pub fn file(inode: Int, text: Str) -> Page {
   Page {
     number: FileNumber { device: none, inode },
     born: inode,
-    modified: FileTime.from_seconds(0),
+    modified: 0,
     contents: :hashed(sha256.sha256(text)),
   }
 }

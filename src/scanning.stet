@@ -50,7 +50,8 @@ fn read_link(entry: WalkEntry, top_device: Int) -> Page {
 fn page_of(metadata: Metadata, top_device: Int, born: Int?, take contents: Contents) -> Page {
   device = if metadata.device == top_device { none } else { some(metadata.device) }
   number = FileNumber { device, inode: metadata.inode }
-  Page { number, born, modified: metadata.modified, contents }
+  modified = i128(metadata.modified.seconds) * 1_000_000_000 + metadata.modified.subsecond_nanos
+  Page { number, born, modified, contents }
 }
 
 fn birth_of(file: io.File) -> Int? {
