@@ -1,0 +1,109 @@
+// Writes a plan out for the editors, and its table for a web server.
+import ./matching { Fate }
+import ./pages { Clue, Pages }
+import ./plan { Plan }
+import ./redirects { Address, PageAddress, Table }
+
+// Each rule on a line: its prefix, a tab and the replacement.
+pub fn table_text(redirects: Table) -> Text {
+  sorted_rules(redirects).map(((from, to)) => "{escaped(from)}\t{escaped(to)}\n").join("")
+}
+
+pub fn summary(plan: Plan) -> Text {
+  fates = plan.findings.fates.values()
+  stayed = fates.count(fate => fate is :stayed)
+  moved = fates.count(fate => fate is :moved(_))
+  vanished = fates.count(fate => fate is :vanished)
+  unsure = fates.count(fate => fate is :unsure(_))
+  "{fates.size.with_noun("page", "pages")} surveyed: {stayed.with_commas()} stayed put, "
+    + "{moved.with_commas()} moved, {vanished.with_commas()} vanished, "
+    + "{unsure.with_commas()} with several possible successors.\n"
+}
+
+pub fn full_text(plan: Plan, after: Pages) -> Text {
+  summary(plan)
+    + section("Redirects (the longest matching prefix wins)", rule_lines(plan.redirects))
+    + section("Vanished", vanished_lines(plan, after))
+    + section("Several possible successors", unsure_lines(plan, after))
+    + section("Redirected, though another page now has the address", hidden_lines(plan, after))
+}
+
+fn section(title: Str, lines: [Text]) -> Text {
+  if lines.is_empty() { return "" }
+  "\n{title}:\n" + lines.map(line => "  {line}\n").join("")
+}
+
+fn sorted_rules(redirects: Table) -> List<(Address, Address)> {
+  redirects.rules.map((from, to) => (from, to)).sorted()
+}
+
+fn rule_lines(redirects: Table) -> List<Text> {
+  sorted_rules(redirects).map(((from, to)) => if from == to {
+    "{escaped(from)} stays"
+  } else {
+    "{escaped(from)} -> {escaped(to)}"
+  })
+}
+
+fn addresses_where(plan: Plan, is_wanted: fn(Fate) -> Bool) -> List<PageAddress> {
+  plan.findings.fates.filter((_, fate) => is_wanted(fate)).keys().sorted()
+}
+
+fn vanished_lines(plan: Plan, after: Pages) -> List<Text> {
+  addresses_where(plan, fate => fate is :vanished).map(
+    address => escaped(address)
+      + if after.has(address) { " (another page took its address)" } else { "" }
+  )
+}
+
+// Pages with the same candidates are listed together, or a thousand copies of a template would
+// take a million lines.
+fn unsure_lines(plan: Plan, after: Pages) -> List<Text> {
+  var groups = Map<Clue, List<Text>>()
+  for address in plan.findings.fates.keys().sorted() {
+    if plan.findings.fates[address] is :unsure(clue) {
+      groups.get_or_insert(clue, []).push(unsure_line(address, plan.redirects, after))
+    }
+  }
+
+  var lines = List<Text>()
+  for clue, group in groups {
+    lines.extend(group)
+    for candidate in plan.findings.candidates[clue].keys().sorted() {
+      lines.push("  may be {escaped(candidate)}")
+    }
+  }
+
+  lines
+}
+
+fn unsure_line(address: PageAddress, redirects: Table, after: Pages) -> Text {
+  if after.has(address) { return "{escaped(address)} (a different file is there now)" }
+  destination = redirects.resolve(address)
+  if not after.has(destination) { return escaped(address) }
+  "{escaped(address)} (a folder's rule takes it to {escaped(destination)})"
+}
+
+fn hidden_lines(plan: Plan, after: Pages) -> List<Text> {
+  addresses_where(plan, fate => fate is :moved(_))
+    .filter(address => after.has(address))
+    .map(address => escaped(address))
+}
+
+// Writes %XX, as a URL does, for whatever could break a line, a column, a link or a terminal.
+fn escaped(address: [u8]) -> Text {
+  var text = "", at = 0
+  while at < address.size {
+    if address.decode_char(at) is some((char, size)) and not needs_escape(char) {
+      text.push_char(char)
+      at += size
+    } else {
+      text.add("%{Int(address[at]).hex(2).upper_ascii()}")
+      at += 1
+    }
+  }
+
+  text
+}
+
+fn needs_escape(char: Char) -> Bool { char is ' ' | '%' | '?' | '#' or char.is_unsafe_to_print() }
