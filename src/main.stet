@@ -2,6 +2,8 @@
 import cli
 import io
 import tasks
+import ./plan
+import ./report
 import ./scanning
 import ./survey
 
@@ -9,9 +11,15 @@ import ./survey
 data Options { command: Command }
 
 type Command =
-  | survey(folder: cli.File, survey: cli.File)  // record the pages, before they're moved
+  | survey(folder: cli.File, survey: cli.File)            // record the pages, before they're moved
+  | compare(folder: cli.File, survey: cli.File, Compare)  // list the redirects, afterward
+
+data Compare {
+  table: Bool,  // print only the rules, as two columns with a tab between them
+}
 
 Options is cli.Cli { command as "COMMAND" }
+Compare is cli.Cli
 
 // Linux dates a file's birth by a clock that ticks at least every 10 ms.
 const two_clock_ticks = 20ms
@@ -43,10 +51,25 @@ fn save_survey(folder: cli.File, out: cli.File) {
   Console.print("Surveyed {count.with_noun("page", "pages")}.")
 }
 
+fn compare(folder: cli.File, saved: cli.File, options: Compare) {
+  claim never uses files except [files.read]
+
+  before = survey.decode(io.read(saved.path()))
+  after = scanning.scan(folder.path())
+  made = plan.make_plan(before, after)
+  if options.table {
+    io.write_stdout(report.table_text(made.redirects))
+    io.print_error(report.summary(made))
+  } else {
+    io.write_stdout(report.full_text(made, after))
+  }
+}
+
 fn main() -> u8 {
   options = cli.read<Options>("reshuffle") catch e { return cli.report(e) }
   match options.command {
     :survey(folder, out) => save_survey(folder, out)
+    :compare(folder, saved, compare_options) => compare(folder, saved, compare_options)
   } catch e {
     return io.report(1, "reshuffle: {e}")
   }

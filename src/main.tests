@@ -1,6 +1,7 @@
 // These tests run the real main on a simulated machine.
 import server/scenarios {
-  CommandResult, check_all_or_nothing, check_concurrent, read_file, read_file_bytes, run_command,
+  CommandResult, check_all_or_nothing, check_concurrent, read_file, read_file_bytes, remove_file,
+  run_command, write_file,
 }
 
 fn with_site(scene: fn()) {
@@ -45,6 +46,52 @@ test "whatever fails, a survey is saved whole or not at all" with scenarios {
 
 test "of two surveys at once under one name, only one is saved" with scenarios {
   with_site(() => check_concurrent("survey kb saved", "survey other saved"))
+}
+
+// Surveys the site, and then moves its folder by copying.
+fn survey_and_reshuffle() {
+  expect run_command("survey kb saved").exit_code == 0
+  for name in ["a", "b", "c"] {
+    write_file("kb/guides/{name}.md", name)
+    remove_file("kb/docs/{name}.md")
+  }
+
+  remove_file("kb/index.md")
+  write_file("kb/docs/new.md", "new")
+}
+
+test "a comparison prints the report, or the table alone" with scenarios {
+  with_site(() => {
+    survey_and_reshuffle()
+    summary =
+      "4 pages surveyed: 0 stayed put, 3 moved, 1 vanished, 0 with several possible successors.\n"
+    rest = """
+
+      Redirects (the longest matching prefix wins):
+        /docs/ -> /guides/
+        /docs/new.md stays
+
+      Vanished:
+        /index.md
+
+      """
+    expect run_command("compare kb saved") == CommandResult { stdout: summary + rest }
+    expect run_command("compare kb saved --table")
+      == CommandResult { stdout: "/docs/\t/guides/\n/docs/new.md\t/docs/new.md\n", stderr: summary }
+  })
+}
+
+test "a comparison prints nothing without a sound survey and a folder" with scenarios {
+  with_site(() => {
+    survey_and_reshuffle()
+    expect run_command("compare kb other/index.md") == refused("this isn't a survey")
+    expect run_command("compare kb lost") == refused(`"lost": no such file or folder`)
+    expect run_command("compare lost saved") == refused(`"lost": no such file or folder`)
+
+    saved = read_file_bytes("saved") else panic("nothing was saved")
+    write_file("saved", saved[..saved.size - 1])
+    expect run_command("compare kb saved") == refused("the survey is damaged")
+  })
 }
 
 test "a wrong command line exits with 2" with scenarios {

@@ -17,11 +17,11 @@ pub fn summary(plan: Plan) -> Text {
   unsure = fates.count(fate => fate is :unsure(_))
   "{fates.size.with_noun("page", "pages")} surveyed: {stayed.with_commas()} stayed put, "
     + "{moved.with_commas()} moved, {vanished.with_commas()} vanished, "
-    + "{unsure.with_commas()} with several possible successors.\n"
+    + "{unsure.with_commas()} with several possible successors."
 }
 
 pub fn full_text(plan: Plan, after: Pages) -> Text {
-  summary(plan)
+  "{summary(plan)}\n"
     + section("Redirects (the longest matching prefix wins)", rule_lines(plan.redirects))
     + section("Vanished", vanished_lines(plan, after))
     + section("Several possible successors", unsure_lines(plan, after))

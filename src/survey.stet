@@ -15,6 +15,10 @@ pub table Unreadable | message: LogLine {
   other_version      | "the survey was saved by another version of this program"
 }
 
+pub Unreadable is Shown {
+  fn text(self) -> LogLine { @message }
+}
+
 pub fn encode(take pages: Pages) -> List<u8> {
   body = bytes.encode(Survey { pages })
   concat([heading, sha256.sha256(body), body])
