@@ -84,9 +84,8 @@ fn clues_of_arrivals(before: Pages, after: Pages, candidates: Candidates) -> Set
   var clues = Set<Clue>()
   for address, was in before {
     clues.add(was.identity())
-    if not is_in_place(address, was, after) and best_clue(was, candidates) is some(clue) {
-      clues.add(clue)
-    }
+    if is_in_place(address, was, after) { continue }
+    if best_clue(was, candidates) is some(clue) and candidates[clue].size == 1 { clues.add(clue) }
   }
 
   clues

@@ -83,3 +83,9 @@ test "an editor's backup isn't taken for a move" {
   after = [("/a", file(2, "edited")), ("/a~", file(1, "a"))]
   expect fates([("/a", file(1, "a"))], after) == "maybe /a~"
 }
+
+test "a page isn't displaced by what's only one of several copies" {
+  before = [("/a", file(1, "a")), ("/stub", file(2, "stub"))]
+  after = [("/a", file(3, "stub")), ("/a~", file(1, "a")), ("/b", file(4, "stub"))]
+  expect fates(before, after) == "maybe /a~, maybe /a /b"
+}
