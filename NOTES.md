@@ -12,3 +12,13 @@
 4. If my page vanished or has several possible successors, the editors are told, and I'm never redirected to an unrelated page.
 5. The table is compact: a folder that moved whole takes one rule, however many pages it has.
 6. The knowledge base is never changed, and a saved survey is never overwritten.
+
+## Other rules
+- Every regular file and symbolic link is a page, hidden ones too, apart from anything named `.git`, `.hg` or `.svn` and what's inside it. Folders, pipes and devices aren't pages.
+- A link's contents are its target's name. Links below the top folder are never followed, but mounted disks are entered.
+- Empty files have the same contents only if they have the same name.
+- A time of birth that's a whole second is ignored, as too coarse to tell two files apart.
+- Duplicates that were merged into one new page are all redirected to it.
+- Of equally small tables, the one with narrower rules is chosen.
+- If any page or folder can't be read, or a page changes while it's read, the command fails and prints no partial result.
+- A survey can't be saved inside the knowledge base. It doesn't record the folder's own path, so the whole knowledge base may be relocated.
