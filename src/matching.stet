@@ -1,6 +1,12 @@
 // Finds where each surveyed page went, by its identity on disk and then by its contents.
+part proofs/matching
+
 import ./pages { Clue, Contents, Page, Pages }
 import ./redirects { PageAddress }
+import ./successors {
+  has_newcomer, has_successor, is_copied_to, is_only_successor, is_renamed, is_renamed_to,
+  is_same_file, is_still_at, is_unedited, is_successor,
+}
 
 pub type Fate =
   | stayed
@@ -30,6 +36,28 @@ pub spec fn is_justified(fate: Fate, address: PageAddress, was: Page, after: Pag
   }
 }
 
+// Only one fate is right for a page, so a move can't be missed, and nor can a possible successor.
+pub spec fn is_right(
+  fate: Fate,
+  address: PageAddress,
+  was: Page,
+  before: Pages,
+  after: Pages,
+  candidates: Candidates,
+) -> Bool {
+  if is_still_at(address, was, after) { return fate is :stayed }
+
+  may_be_rewritten = has_newcomer(address, before, after)
+  match fate {
+    :stayed => may_be_rewritten and not has_successor(was, before, after)
+    :vanished => not may_be_rewritten and not has_successor(was, before, after)
+    :moved(to) => not may_be_rewritten and is_only_successor(to, was, before, after)
+    :unsure(clue) => candidates.get(clue) is some(group)
+      and group.size >= (if may_be_rewritten { 1 } else { 2 })
+      and every to: PageAddress { group.has(to) == is_successor(to, was, before, after) }
+  }
+}
+
 spec fn has_clue(page: Page, clue: Clue) -> Bool {
   clue == page.identity() or clue == :contents(page.contents)
 }
@@ -47,11 +75,16 @@ pub fn find_pages(before: Pages, after: Pages) -> Findings {
     result.fates.get(address) is some(fate) and is_justified(fate, address, was, after)
   }
 
+  claim every address, was in before {
+    result.fates.get(address) is some(fate)
+      and is_right(fate, address, was, before, after, result.candidates)
+  }
+
   candidates = index_candidates(before, after)
   arrivals = clues_of_arrivals(before, after, candidates)
   var fates = Map<PageAddress, Fate>()
   for address, was in before {
-    fates[address] = fate_of(address, was, after, candidates, arrivals)
+    fates[address] = fate_of(address, was, before, after, candidates, arrivals)
   }
 
   Findings { fates, candidates }
@@ -60,10 +93,21 @@ pub fn find_pages(before: Pages, after: Pages) -> Findings {
 // A duplicate or a hard link that was there all along isn't where another page went.
 fn index_candidates(before: Pages, after: Pages) -> Candidates {
   claim are_genuine(result, after)
+  claim is_index(result, before, after)
 
   unedited: Set<(Clue, Contents)> = Set.of(before.map((_, was) => (was.identity(), was.contents)))
+  prove every now: Page {
+    unedited.has((now.identity(), copy now.contents)) == is_unedited(now, before)
+  }
+
   var candidates = Candidates()
   for address, now in after {
+    invariant every _, group in candidates { group.size > 0 }
+    invariant every clue: Clue, to: PageAddress {
+      is_candidate(to, clue, candidates)
+        == (not _rest.has(to) and leads_to(to, clue, before, after))
+    }
+
     previous = before.get(address)
     if previous?.identity() != now.identity() {
       candidates.get_or_insert(now.identity(), Set()).add(address)
@@ -81,11 +125,28 @@ fn index_candidates(before: Pages, after: Pages) -> Candidates {
 
 // Returns the clues which show that a present page is a surveyed one, and not a new one.
 fn clues_of_arrivals(before: Pages, after: Pages, candidates: Candidates) -> Set<Clue> {
+  proved require is_index(candidates, before, after)
+  claim are_arrivals(result, before, after)
+
   var clues = Set<Clue>()
   for address, was in before {
+    invariant every clue: Clue {
+      clues.has(clue) == any from, page in before {
+        not _rest.has(from) and shows_arrival(clue, from, page, after, candidates)
+      }
+    }
+
     clues.add(was.identity())
     if is_in_place(address, was, after) { continue }
     if best_clue(was, candidates) is some(clue) and candidates[clue].size == 1 { clues.add(clue) }
+  }
+
+  prove every address, was in before {
+    is_still_at(address, was, after) or tells_newcomer(clues, address, before, after)
+  } by {
+    if not is_still_at(address, was, after) {
+      arrivals_tell(clues, address, before, after, candidates)
+    }
   }
 
   clues
@@ -94,12 +155,17 @@ fn clues_of_arrivals(before: Pages, after: Pages, candidates: Candidates) -> Set
 fn fate_of(
   address: PageAddress,
   was: Page,
+  before: Pages,
   after: Pages,
   candidates: Candidates,
   arrivals: Set<Clue>,
 ) -> Fate {
   proved require are_genuine(candidates, after)
+  proved require before.get(address) == was
+  proved require is_index(candidates, before, after)
+  proved require are_arrivals(arrivals, before, after)
   claim is_justified(result, address, was, after)
+  claim is_right(result, address, was, before, after, candidates)
 
   if is_in_place(address, was, after) { return :stayed }
 

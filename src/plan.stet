@@ -3,6 +3,7 @@ import ./compaction { Homes }
 import ./matching { Fate, Findings, is_evidently }
 import ./pages { Page, Pages }
 import ./redirects { Address, PageAddress, Table }
+import ./successors { is_same_file, is_successor }
 
 pub data Plan { findings: Findings, redirects: Table }
 
@@ -10,6 +11,37 @@ pub fn make_plan(before: Pages, after: Pages) -> Plan {
   claim every address, was in before {
     result.findings.fates.get(address) is some(fate)
       and matching.is_justified(fate, address, was, after)
+  }
+
+  // Each page is rightly called stayed, moved, vanished or ambiguous.
+  claim every address, was in before {
+    result.findings.fates.get(address) is some(fate)
+      and matching.is_right(fate, address, was, before, after, result.findings.candidates)
+  }
+
+  // A bookmark that would break follows its page's file, if that has just one name now.
+  claim every address, was in before {
+    every to, now in after {
+      if not after.has(address)
+          and not before.has(to)
+          and is_same_file(was, now)
+          and every other, page in after { other == to or not is_same_file(was, page) } {
+        result.redirects.destination(address) == to
+      }
+    }
+  }
+
+  // If the file is gone, it follows the contents, if just one new file has them.
+  claim every address, was in before {
+    every to, now in after {
+      if not after.has(address)
+          and not before.has(to)
+          and was.contents == now.contents
+          and (every _, page in before { not is_same_file(page, now) })
+          and every other, page in after { other == to or not is_evidently(was, page) } {
+        result.redirects.destination(address) == to
+      }
+    }
   }
 
   // Every page that moved is sent to its new home.
@@ -35,6 +67,15 @@ pub fn make_plan(before: Pages, after: Pages) -> Plan {
     every other, now in after {
       if other != address and result.redirects.destination(address) == other {
         is_evidently(was, now)
+      }
+    }
+  }
+
+  // Nor is it redirected to any page but one of its possible successors.
+  claim every address, was in before {
+    every other, _ in after {
+      if other != address and result.redirects.destination(address) == other {
+        is_successor(other, was, before, after)
       }
     }
   }

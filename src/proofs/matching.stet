@@ -1,0 +1,109 @@
+// Why the indexes of clues give the same answers as comparing every page with every other.
+part of matching
+
+spec fn is_candidate(address: PageAddress, clue: Clue, candidates: Candidates) -> Bool {
+  candidates.get(clue) is some(group) and group.has(address)
+}
+
+// Whether the index has to list `to` under this clue.
+spec fn leads_to(to: PageAddress, clue: Clue, before: Pages, after: Pages) -> Bool {
+  now = after.get(to) else return false
+  (clue == now.identity() and is_renamed_to(to, now, before, after))
+    or (clue == :contents(now.contents) and is_copied_to(to, now, before, after))
+}
+
+// Each surveyed page's clues lead to all of the places that it was renamed or copied to.
+spec fn is_index(candidates: Candidates, before: Pages, after: Pages) -> Bool {
+  (every _, group in candidates { group.size > 0 }) and every was: Page, to: PageAddress {
+    is_candidate(to, was.identity(), candidates) == is_renamed_to(to, was, before, after)
+      and is_candidate(to, :contents(was.contents), candidates)
+        == is_copied_to(to, was, before, after)
+  }
+}
+
+// Whether this surveyed page makes the clue one of the arrivals.
+spec fn shows_arrival(
+  clue: Clue,
+  address: PageAddress,
+  was: Page,
+  after: Pages,
+  candidates: Candidates,
+) -> Bool {
+  clue == was.identity()
+    or (clue == :contents(was.contents)
+      and not is_still_at(address, was, after)
+      and not candidates.has(was.identity())
+      and candidates.get(clue) is some(group)
+      and group.size == 1)
+}
+
+spec fn are_arrivals(arrivals: Set<Clue>, before: Pages, after: Pages) -> Bool {
+  every address, was in before {
+    is_still_at(address, was, after) or tells_newcomer(arrivals, address, before, after)
+  }
+}
+
+spec fn tells_newcomer(
+  arrivals: Set<Clue>,
+  address: PageAddress,
+  before: Pages,
+  after: Pages,
+) -> Bool {
+  now = after.get(address) else return true
+  has_newcomer(address, before, after)
+    == not (arrivals.has(now.identity()) or arrivals.has(:contents(now.contents)))
+}
+
+proof fn arrivals_tell(
+  arrivals: Set<Clue>,
+  address: PageAddress,
+  before: Pages,
+  after: Pages,
+  candidates: Candidates,
+) {
+  require is_index(candidates, before, after)
+  require before.get(address) is some(was) and not is_still_at(address, was, after)
+  require every clue: Clue {
+    arrivals.has(clue)
+      == any from, page in before { shows_arrival(clue, from, page, after, candidates) }
+  }
+
+  claim tells_newcomer(arrivals, address, before, after)
+
+  now = after.get(address) else return
+  prove arrivals.has(now.identity()) == any _, page in before { is_same_file(page, now) }
+  if arrivals.has(now.identity()) { return }
+
+  prove is_copied_to(address, now, before, after)
+  prove every from, page in before {
+    shows_arrival(:contents(now.contents), from, page, after, candidates)
+      == (not is_still_at(from, page, after) and is_only_successor(address, page, before, after))
+  } by {
+    if page.contents == now.contents { only_copy(address, page, before, after, candidates) }
+  }
+}
+
+proof fn only_copy(
+  to: PageAddress,
+  was: Page,
+  before: Pages,
+  after: Pages,
+  candidates: Candidates,
+) {
+  require is_index(candidates, before, after), is_copied_to(to, was, before, after)
+  require not is_renamed_to(to, was, before, after)
+  claim is_only_successor(to, was, before, after)
+    == (not candidates.has(was.identity())
+      and candidates.get(:contents(was.contents)) is some(group)
+      and group.size == 1)
+
+  prove candidates.has(was.identity()) == is_renamed(was, before, after)
+
+  group = candidates[:contents(was.contents)]
+  prove group.has(to)
+  if group.size > 1 {
+    prove group.keys()[0] != group.keys()[1]
+    prove is_copied_to(group.keys()[0], was, before, after)
+    prove is_copied_to(group.keys()[1], was, before, after)
+  }
+}

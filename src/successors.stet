@@ -1,0 +1,65 @@
+// What a page may have become, in the words of README.md's "How a page is found".
+//
+// This is only for claims. It compares pages field by field, and mustn't use the clues or the
+// indexes that the code does, or one slip would change both.
+import ./pages { Page, Pages }
+import ./redirects { PageAddress }
+
+pub spec fn is_same_file(was: Page, now: Page) -> Bool {
+  was.number == now.number
+    and was.born == now.born
+    and (was.born is not none or (was.modified == now.modified and was.contents == now.contents))
+}
+
+pub spec fn is_still_at(address: PageAddress, was: Page, after: Pages) -> Bool {
+  after.get(address) is some(now) and (is_same_file(was, now) or was.contents == now.contents)
+}
+
+// The page's file is at `to`, and not by a hard link that was there all along.
+pub spec fn is_renamed_to(to: PageAddress, was: Page, before: Pages, after: Pages) -> Bool {
+  after.get(to) is some(now)
+    and is_same_file(was, now)
+    and not (before.get(to) is some(previous) and is_same_file(previous, now))
+}
+
+pub spec fn is_unedited(now: Page, before: Pages) -> Bool {
+  any _, was in before { is_same_file(was, now) and was.contents == now.contents }
+}
+
+// The page's contents are at `to`, and not in a duplicate that was there or was moved there.
+pub spec fn is_copied_to(to: PageAddress, was: Page, before: Pages, after: Pages) -> Bool {
+  after.get(to) is some(now)
+    and was.contents == now.contents
+    and not (before.get(to) is some(previous) and previous.contents == now.contents)
+    and not is_unedited(now, before)
+}
+
+pub spec fn is_renamed(was: Page, before: Pages, after: Pages) -> Bool {
+  any to, _ in after { is_renamed_to(to, was, before, after) }
+}
+
+// A copy only counts if the file itself can't be found.
+pub spec fn is_successor(to: PageAddress, was: Page, before: Pages, after: Pages) -> Bool {
+  if is_renamed(was, before, after) {
+    is_renamed_to(to, was, before, after)
+  } else {
+    is_copied_to(to, was, before, after)
+  }
+}
+
+pub spec fn has_successor(was: Page, before: Pages, after: Pages) -> Bool {
+  any to, _ in after { is_successor(to, was, before, after) }
+}
+
+pub spec fn is_only_successor(to: PageAddress, was: Page, before: Pages, after: Pages) -> Bool {
+  is_successor(to, was, before, after)
+    and every other, _ in after { other == to or not is_successor(other, was, before, after) }
+}
+
+// The address has a file that wasn't surveyed, and that isn't known to be where a page went.
+pub spec fn has_newcomer(address: PageAddress, before: Pages, after: Pages) -> Bool {
+  after.get(address) is some(now) and every from, was in before {
+    not is_same_file(was, now)
+      and (is_still_at(from, was, after) or not is_only_successor(address, was, before, after))
+  }
+}
