@@ -4,6 +4,7 @@
 - **A page turns up elsewhere, and a new file has its old address. Did it move?** An editor that saves by renaming `a.md` to `a.md~` leaves just what archiving a page and writing a new one does. So it's listed as having several possible successors, and isn't redirected. It counts as moved only if another surveyed page took its address.
 - **May a folder's rule cover a page that wasn't matched?** Yes, if that leads nowhere, or to one of the page's possible successors. An exception for every deleted page would swamp the table.
 - **Is a deleted page redirected to a duplicate that was there all along?** No, it's listed as vanished. Pages often share boilerplate.
+- **A folder moves into itself, as `/a/` to `/a/old/`. Does it take one rule?** No, two. Rule 2 comes before rule 5, so an exception keeps the pages at `/a/old/` from being redirected again.
 
 ## Rules that must always hold
 1. With the longest matching prefix winning, the table sends my bookmark to its page's new home in one step.

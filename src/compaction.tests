@@ -94,3 +94,24 @@ test "no table is smaller" (moves: List<(Folder, Folder, List<Name>, Name?)>) {
   expect homes.all((page, home) => redirects.resolve(page) == home)
   expect redirects.rules.size == fewest_rules(homes)
 }
+
+type Segment = a | b
+type DeepFolder = List<Segment> where it.size <= 5
+
+fn path_of(folder: DeepFolder) -> Text { "/" + folder.map(segment => "{segment.name}/").join("") }
+
+test "a deep tree takes no more rules than the table that rearranged it" (
+  rules: List<(DeepFolder, DeepFolder)>,
+  pages: List<(DeepFolder, Name)>,
+) {
+  var known = Table {}
+  for (from, to) in rules.first_items(4) { known.rules[path_of(from).bytes] = path_of(to).bytes }
+
+  var homes = Homes()
+  for (folder, name) in pages {
+    page: PageAddress = "{path_of(folder)}{name.name}".bytes
+    homes[page] = known.resolve(page)
+  }
+
+  expect smallest_table(homes).rules.size <= known.rules.size
+}

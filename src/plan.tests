@@ -1,3 +1,4 @@
+import ./reshuffles { Folder, Name, Place, Reshuffle, Site }
 import ./samples { file, reusing, tree }
 
 // The rules for when four pages have moved from /a/ to /b/, along with these other changes.
@@ -37,15 +38,6 @@ test "a new page in the old folder isn't hidden" {
   expect rules_beside_a_move([], [("/a/new", file(1, "x"))]) == ["/a/ > /b/", "/a/new > /a/new"]
 }
 
-table Folder | path: Str {
-  top        | "/"
-  a          | "/a/"
-  b          | "/b/"
-  a_b        | "/a/b/"
-}
-
-type Name = x | y | z
-
 type Change =
   | move_folder(Folder, Folder)
   | rename(Folder, Name, Folder, Name)
@@ -53,7 +45,7 @@ type Change =
   | delete(Folder, Name)
   | reuse_number(Folder, Name, Folder, Name)
 
-fn address_of(folder: Folder, name: Name) -> PageAddress { "{folder.path}{name.name}".bytes }
+fn address_of(folder: Folder, name: Name) -> PageAddress { Place { folder, name }.address() }
 
 fn apply(edit pages: Pages, change: Change, step: Int) {
   match change {
@@ -110,4 +102,102 @@ test "every page is found after a generated reshuffle" (changes: List<Change>) {
       expect destination == address or not after.has(destination)
     }
   }
+}
+
+// Whether a file is one that was surveyed, and still has what it takes to be recognized.
+fn is_traceable(id: Int, before: Site, after: Site) -> Bool {
+  was = before.files.get(id) else return false
+  before.ids.values().has(id) and (was.born is not none or was == after.files[id])
+}
+
+// The addresses that a file was given, or failing that, those that its contents were given.
+fn really_went_to(id: Int, before: Site, after: Site) -> List<PageAddress> {
+  new_names = after.ids.filter((to, now) => now == id and before.ids.get(to) != id).keys()
+  if is_traceable(id, before, after) and not new_names.is_empty() { return new_names.sorted() }
+
+  contents = before.files[id].contents
+  after.ids
+    .filter(
+      (to, now) => after.files[now].contents == contents
+        and not (before.ids.get(to) is some(previous)
+          and before.files[previous].contents == contents)
+        and not (is_traceable(now, before, after) and before.files[now].contents == contents)
+    )
+    .keys()
+    .sorted()
+}
+
+fn has_stayed(address: PageAddress, before: Site, after: Site) -> Bool {
+  id = before.ids[address]
+  now = after.ids.get(address) else return false
+  (now == id and is_traceable(id, before, after))
+    or after.files[now].contents == before.files[id].contents
+}
+
+fn is_new_at(address: PageAddress, before: Site, after: Site) -> Bool {
+  now = after.ids.get(address) else return false
+  not is_traceable(now, before, after)
+    and before.ids.all(
+      (from, id) => has_stayed(from, before, after)
+        or really_went_to(id, before, after) != [address]
+    )
+}
+
+test "pages are found among copies, duplicates, hard links and files with no birth" (
+  reshuffle: Reshuffle,
+) {
+  (before, after) = reshuffle.play()
+  plan = make_plan(before.pages(), after.pages())
+  for address, id in before.ids {
+    fate = plan.findings.fates[address]
+    destination = plan.redirects.resolve(address)
+    homes = really_went_to(id, before, after)
+    is_new = is_new_at(address, before, after)
+    if has_stayed(address, before, after) or (is_new and homes.is_empty()) {
+      expect fate == :stayed
+    } else if homes.is_empty() {
+      expect fate == :vanished
+    } else if homes.size == 1 and not is_new {
+      expect fate == :moved(homes[0])
+      expect destination == homes[0]
+    } else {
+      expect fate is :unsure(clue) and plan.findings.candidates[clue].keys().sorted() == homes
+    }
+
+    // Whatever the fate, a reader who's redirected to a page gets the same file or the same words.
+    if destination != address and after.ids.get(destination) is some(now) {
+      expect now == id or after.files[now].contents == before.files[id].contents
+    }
+
+    if after.ids.get(address) == id and is_traceable(id, before, after) {
+      expect destination == address
+    }
+  }
+}
+
+test "a folder that moved whole takes one rule" (reshuffle: Reshuffle, folder: Folder) {
+  (_, site) = reshuffle.play()
+  var before = site.pages()
+
+  // The rest may all be ambiguous, and three pages are the fewest that outweigh two rules.
+  for inode in 101..=103 {
+    before["{folder.path}{inode}".bytes] = file(inode, "page {inode}")
+  }
+
+  is_copied = each(false, true)
+  var after = Pages()
+  for address, page in before {
+    if address.strip_prefix(folder.path) is some(rest) {
+      duplicate = Page { ..file(200 + after.size, ""), contents: page.contents }
+      after[concat(["/new/", rest])] = if is_copied { duplicate } else { page }
+    } else {
+      after[address] = page
+    }
+  }
+
+  // A folder that moved into itself needs an exception, or its pages would be redirected again.
+  var expected = Table {}
+  expected.rules[folder.path.bytes] = "/new/".bytes
+  if folder is :top { expected.rules["/new/".bytes] = "/new/".bytes }
+  expect make_plan(before, after).redirects.rules == expected.rules
 }

@@ -1,0 +1,129 @@
+// A made-up knowledge base for generated tests. Unlike the program, it knows which file is which.
+import ./pages { Page, Pages }
+import ./redirects { PageAddress }
+import ./samples
+
+pub table Folder | path: Str {
+  top            | "/"
+  a              | "/a/"
+  b              | "/b/"
+  a_b            | "/a/b/"
+}
+
+// The last one has to be escaped in a report.
+pub table Name | text: Str {
+  x            | "x"
+  y            | "y"
+  z            | "z %\n"
+}
+
+pub data Place { folder: Folder, name: Name }
+
+pub fn Place.address(self) -> PageAddress { "{@folder.path}{@name.text}".bytes }
+
+// Boilerplate is the same wherever it's written.
+pub type Wording = original | boilerplate
+
+pub type Step =
+  | move_folder(Folder, Folder)
+  | copy_folder(Folder, Folder, removes_old: Bool)
+  | rename(Place, Place)
+  | copy_page(Place, Place)
+  | hard_link(Place, Place)
+  | edit_in_place(Place, Wording)
+  | save_new_file(Place, Wording)
+  | touch(Place)
+  | delete(Place)
+
+// Which files the disk records a birth for.
+pub type Births = every_file | no_file | even_numbers
+
+pub type Steps = List<Step> where it.size <= 12
+
+pub data Reshuffle { births: Births, earlier: Steps, later: Steps }
+
+// Copying a folder can double the site, so that stops here.
+const most_pages_to_double = 30
+
+// A file's id is its place in `files`, and is never reused, though its number is.
+pub data Site {
+  births: Births,
+  files: List<Page> = [],
+  ids: Map<PageAddress, Int> = Map(),
+  clock: Int = 0,
+}
+
+// Returns the site as it was surveyed, and as it is afterward.
+pub fn Reshuffle.play(self) -> (Site, Site) {
+  var before = Site { births: @births }
+  for folder in Folder.all {
+    for name in Name.all {
+      before.take_step(
+        :save_new_file(Place { folder, name }, if name is :y { :boilerplate } else { :original })
+      )
+    }
+  }
+
+  for step in @earlier { before.take_step(step) }
+  var after = copy before
+  for step in @later { after.take_step(step) }
+  (before, after)
+}
+
+// What a scan would find.
+pub fn Site.pages(self) -> Pages {
+  Map.of_pairs(@ids.map((address, id) => (address, @files[id])))
+}
+
+fn Site.take_step(edit self, step: Step) {
+  @clock += 1
+  match step {
+    :move_folder(from, to) => {
+      moving = @ids.filter((address, _) => address.starts_with(from.path))
+      @ids.retain((address, _) => not moving.has(address))
+      for address, id in moving { @ids[concat([to.path, address[from.path.size..]])] = id }
+    }
+    :copy_folder(from, to, removes_old) => {
+      if not removes_old and @ids.size > most_pages_to_double { return }
+      originals = @ids.filter((address, _) => address.starts_with(from.path))
+      if removes_old { @ids.retain((address, _) => not originals.has(address)) }
+      for address, id in originals {
+        @create(concat([to.path, address[from.path.size..]]), @files[id])
+      }
+    }
+    :rename(from, to) => if @ids.swap_remove(from.address()) is some(id) { @ids[to.address()] = id }
+    :copy_page(from, to) => if @ids.get(from.address()) is some(id) {
+      @create(to.address(), @files[id])
+    }
+    :hard_link(from, to) => if @ids.get(from.address()) is some(id) { @ids[to.address()] = id }
+    :edit_in_place(place, wording) => if @ids.get(place.address()) is some(id) {
+      @files[id].contents = @written(wording).contents
+      @files[id].modified = @clock
+    }
+    :save_new_file(place, wording) => @create(place.address(), @written(wording))
+    :touch(place) => if @ids.get(place.address()) is some(id) { @files[id].modified = @clock }
+    :delete(place) => _ = @ids.swap_remove(place.address())
+  }
+}
+
+fn Site.written(self, wording: Wording) -> Page {
+  text = if wording is :original { "written at {@clock}" } else { "boilerplate" }
+  Page { ..samples.file(0, text), modified: @clock }
+}
+
+// Like ext4, it gives a new file the lowest number that's free.
+fn Site.create(edit self, address: PageAddress, like: Page) {
+  _ = @ids.swap_remove(address)
+  var inode = 1
+  while @ids.any((_, id) => @files[id].number.inode == inode) { inode += 1 }
+
+  @clock += 1
+  has_birth = @births is :every_file or (@births is :even_numbers and inode % 2 == 0)
+  @ids[address] = @files.size
+  @files.push(Page {
+    ..samples.file(inode, ""),
+    born: if has_birth { @clock } else { none },
+    modified: @clock,
+    contents: like.contents,
+  })
+}
