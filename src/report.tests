@@ -1,3 +1,4 @@
+import ./reshuffles { Reshuffle }
 import ./samples { file, tree }
 
 fn report_on(before: Pages, after: Pages) -> Text {
@@ -64,4 +65,70 @@ test "any address can be read back from its one column" (address: List<u8>) {
   text = escaped(address)
   expect text.bytes.percent_decode() == address
   expect text.bytes.all(byte => byte > ' ')
+}
+
+// Reads the lines below a heading, without their indent.
+fn lines_under(title: Str, report: Str) -> List<Text> {
+  block = report.split_text("\n\n").first_where(block => block.starts_with(title)) else return []
+  block.lines()[1..].map(line => copy line[2..])
+}
+
+fn read_address(line: Str) -> Address {
+  line.cut(' ').0.bytes.percent_decode() else panic("a bad escape in {line}")
+}
+
+fn read_rules(lines: [Text]) -> List<(Address, Address)> {
+  lines.map(line => match line.words().list() {
+    [from, "stays"] => (read_address(from), read_address(from))
+    [from, "->", to] | [from, to] => (read_address(from), read_address(to))
+    else => panic("{line} isn't a rule")
+  })
+}
+
+// Gives each page the successors that are listed next below it.
+fn read_successors(lines: [Text]) -> List<(Address, List<Address>)> {
+  var pages = List<(Address, List<Address>)>(), group_start = 0
+  for at, line in lines {
+    if line.strip_prefix("  may be ") is some(successor) {
+      for edit page in pages[group_start..] { page.1.push(read_address(successor)) }
+    } else {
+      if at > 0 and lines[at - 1].starts_with(" ") { group_start = pages.size }
+      pages.push((read_address(line), []))
+    }
+  }
+
+  pages.sorted()
+}
+
+test "the whole plan can be read back from the report and the table" (reshuffle: Reshuffle) {
+  (before, site) = reshuffle.play()
+  after = site.pages()
+  made = plan.make_plan(before.pages(), after)
+
+  var stayed = 0, moved = 0
+  var vanished = List<Address>()
+  var hidden = List<Address>()
+  var unsure = List<(Address, List<Address>)>()
+  for address, fate in made.findings.fates {
+    match fate {
+      :stayed => stayed += 1
+      :moved(_) => {
+        moved += 1
+        if after.has(address) { hidden.push(address) }
+      }
+      :vanished => vanished.push(address)
+      :unsure(clue) => unsure.push((address, made.findings.candidates[clue].map(to => to).sorted()))
+    }
+  }
+
+  report = full_text(made, after)
+  expect report.lines()[0].words().filter_map(word => word.to_int())
+    == [before.ids.size, stayed, moved, vanished.size, unsure.size]
+  expect lines_under("Vanished", report).map(line => read_address(line)) == vanished.sorted()
+  expect read_successors(lines_under("Several", report)) == unsure.sorted()
+  expect lines_under("Redirected,", report).map(line => read_address(line)) == hidden.sorted()
+
+  rules = made.redirects.rules.map((from, to) => (from, to)).sorted()
+  expect read_rules(lines_under("Redirects", report)) == rules
+  expect read_rules(table_text(made.redirects).lines().map(line => copy line)) == rules
 }
