@@ -1,5 +1,5 @@
 // Writes a plan out for the editors, and its table for a web server.
-import ./matching { Fate }
+import ./matching { Fate, Findings }
 import ./pages { Clue, Pages }
 import ./plan { Plan }
 import ./redirects { Address, PageAddress, Table }
@@ -49,8 +49,16 @@ fn addresses_where(plan: Plan, is_wanted: fn(Fate) -> Bool) -> List<PageAddress>
   plan.findings.fates.filter((_, fate) => is_wanted(fate)).keys().sorted()
 }
 
+fn vanished_pages(plan: Plan) -> List<PageAddress> {
+  claim every address: PageAddress {
+    result.has(address) == (plan.findings.fates.get(address) is some(:vanished))
+  }
+
+  addresses_where(plan, fate => fate is :vanished)
+}
+
 fn vanished_lines(plan: Plan, after: Pages) -> List<Text> {
-  addresses_where(plan, fate => fate is :vanished).map(
+  vanished_pages(plan).map(
     address => escaped(address)
       + if after.has(address) { " (another page took its address)" } else { "" }
   )
@@ -58,23 +66,49 @@ fn vanished_lines(plan: Plan, after: Pages) -> List<Text> {
 
 // Pages with the same candidates are listed together, or a thousand copies of a template would
 // take a million lines.
+data Group { pages: List<PageAddress>, successors: List<PageAddress> }
+
+fn unsure_groups(findings: Findings) -> List<Group> {
+  claim every address, fate in findings.fates {
+    (fate is :unsure(_)) == any group in result { group.pages.has(address) }
+  }
+
+  // A page is listed with all of its possible successors, and no others.
+  claim every group in result {
+    every address in group.pages {
+      findings.fates.get(address) is some(:unsure(clue))
+        and findings.candidates.get(clue) is some(candidates)
+        and every to: PageAddress { group.successors.has(to) == candidates.has(to) }
+    }
+  }
+
+  var by_clue = Map<Clue, List<PageAddress>>()
+  addresses = findings.fates.keys().sorted()
+  for at, address in addresses {
+    invariant every clue, pages in by_clue {
+      every page in pages { findings.fates.get(page) == some(Fate.unsure(clue)) }
+    }
+
+    invariant every page in addresses[..at] {
+      if findings.fates.get(page) is some(:unsure(clue)) {
+        by_clue.get(clue) is some(pages) and pages.has(page)
+      }
+    }
+
+    if findings.fates[address] is :unsure(clue) { by_clue.get_or_insert(clue, []).push(address) }
+  }
+
+  by_clue.map((clue, pages) => Group {
+    pages,
+    successors: findings.candidates[clue].keys().sorted(),
+  })
+}
+
 fn unsure_lines(plan: Plan, after: Pages) -> List<Text> {
-  var groups = Map<Clue, List<Text>>()
-  for address in plan.findings.fates.keys().sorted() {
-    if plan.findings.fates[address] is :unsure(clue) {
-      groups.get_or_insert(clue, []).push(unsure_line(address, plan.redirects, after))
-    }
-  }
-
-  var lines = List<Text>()
-  for clue, group in groups {
-    lines.extend(group)
-    for candidate in plan.findings.candidates[clue].keys().sorted() {
-      lines.push("  may be {escaped(candidate)}")
-    }
-  }
-
-  lines
+  unsure_groups(plan.findings).flat_map(
+    group => group.pages.map(address => unsure_line(address, plan.redirects, after))
+      + group.successors.map(successor => "  may be {escaped(successor)}")
+  )
 }
 
 fn unsure_line(address: PageAddress, redirects: Table, after: Pages) -> Text {
