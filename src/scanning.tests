@@ -1,4 +1,4 @@
-import system { FakeDisk }
+import system { FakeDisk, OpenFile }
 import unix { FileControl, FileIdentity }
 
 fn small_site() -> FakeDisk {
@@ -47,4 +47,96 @@ test "a birth is recorded if the disk has one" {
 test "a page or a folder that can't be read fails the scan" {
   file_details.chmod(each<Path>("kb/a", "kb/docs"), 0)
   expect scan("kb") fails io.Error { reason: :denied, .. }
+}
+
+test "a birth that's a whole second is ignored, and one that can't be read fails the scan" {
+  FileInfo.id_of.answer_next(:ok(FileIdentity { mount: 1, created: 7_000_000_000 }))
+  expect page_at("/a").born is none
+  FileInfo.id_of.answer_next(:failed(:denied))
+  expect scan("kb") fails io.Error { reason: :denied, .. }
+}
+
+test "a large page is hashed to its last byte" {
+  text = List.filled_by(1_000_001, at => u8(at % 251))
+  Fs.files["kb/a"] = text
+  expect page_at("/a").contents == :hashed(sha256.sha256(text))
+}
+
+test "a page's number and modification time are the disk's" {
+  Fs.time = 1_700_000_000_123_456_789
+  Fs.files["kb/new"] = [1]
+  expect page_at("/new").modified == 1_700_000_000_123_456_789
+  expect page_at("/new").number
+    == FileNumber { device: none, inode: file_details.metadata_of(io.open("kb/new")).inode }
+}
+
+test "a mounted disk is entered, and its file numbers are kept apart from the top folder's" {
+  file_details.make_symlink("b", "kb/docs/link")
+  Fs.mount("kb/docs")
+  mounted = file_details.metadata_of(io.open("kb/docs/b")).device
+  expect scan("kb").map((address, page) => (address.utf8_lossy(), page.number.device))
+    == [("/a", none), ("/docs/.hidden", mounted), ("/docs/b", mounted), ("/docs/link", mounted)]
+
+  // The top folder's disk goes unnumbered, whichever one that is.
+  expect scan("kb/docs").all((_, page) => page.number.device is none)
+}
+
+type Meddling = append | overwrite | truncate | delete_next_file | delete_next_link
+
+// Someone who changes the knowledge base just as the scan has first read from its first page.
+type Editor { plan: Meddling? }
+
+Editor is Disk {
+  forward open, open_like, open_to_change, open_above, save_target, draft, draft_in_turn, draft_like
+  forward create_to_replace, publish, copy_range, read_at, write_at, sync, sync_yielding
+  forward resize, reserve, truncate_and_reopen, size, stat_file, lock, is_locked, sync_parent
+  forward unlink, keep_open, free_space, close, real_path
+
+  fn read_at_yielding(
+    edit self,
+    file: OpenFile,
+    at: Int,
+    edit into: [u8],
+  ) -> Disk.read_at_yielding {
+    answer = Disk.read_at_yielding(file, at, edit into)
+    meddling = @plan.take() else return answer
+    match meddling {
+      :append => io.open_to_write("kb/a").add("more")
+      :overwrite => io.open_to_write("kb/a").write_at(0, "next")
+      :truncate => io.open_to_write("kb/a").resize(0)
+      :delete_next_file => io.remove("kb/b")
+      :delete_next_link => io.remove("kb/c")
+    } catch e {
+      panic("couldn't meddle: {e}")
+    }
+
+    answer
+  }
+}
+
+test "a page that changes while it's read, or goes once it's listed, fails the scan" {
+  Fs.write_file("kb/b", "text")
+  file_details.make_symlink("a", "kb/c")
+  with Disk = Editor { plan: each(Meddling.all) } {
+    expect scan("kb") fails io.Error { reason: :changed, .. }
+  }
+}
+
+test "whichever call to the disk fails, a scan fails or finds every page" {
+  file_details.make_symlink("docs", "kb/link")
+  whole = scan("kb")
+  var failures = 0
+  for calls_before in 0..100 {
+    Fs.failing_calls = [calls_before]
+    pages = scan("kb") catch _ {
+      failures += 1
+      continue
+    }
+
+    expect pages == whole
+  }
+
+  // The faults were met, and the last was set later than a scan's last call.
+  expect failures >= whole.size
+  expect not Fs.failing_calls.is_empty()
 }
