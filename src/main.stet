@@ -1,11 +1,13 @@
 // The command line.
 import cli
 import io
-import tasks
 import ./plan
 import ./report
 import ./scanning
 import ./survey
+
+// No command, now or later, changes a file in any other way.
+claim never uses files except [files.read, save_survey]
 
 // Works out the redirects for a knowledge base that has been reorganized.
 data Options { command: Command }
@@ -40,13 +42,26 @@ fn save_survey(folder: cli.File, out: cli.File) {
   // An earlier survey may be the only record of the old addresses.
   claim never uses files except [files.read, io.save_new]
 
+  // The one file that's saved is the survey, and it's outside the knowledge base.
+  claim io.save_new.calls.size <= 1
+  claim before io.save_new(path, _, _) {
+    path == out.path() and io.is_within(path, folder.path()) returned false
+  }
+
+  // The clock that dates births has ticked between the scan and the save.
+  claim before Timer.sleep(_) { scanning.scan(folder.path()) returned _ }
+  claim before scanning.scan(_) { not Timer.sleep called }
+  claim before io.save_new(_, _, _) {
+    any Timer.sleep(time) returned end { end is :woke and time > 10ms }
+  }
+
   if io.is_within(out.path(), folder.path()) { fail Refusal.inside_folder(out.text()) }
   if io.exists(out.path()) { fail Refusal.survey_exists(out.text()) }
   pages = scanning.scan(folder.path())
   count = pages.size
 
   // No file that's made once the survey exists can share a birth with a page that's in it.
-  :woke = tasks.sleep(two_clock_ticks) else panic("nothing cancels main")
+  :woke = Timer.sleep(two_clock_ticks) else panic("nothing cancels main")
   io.save_new(out.path(), survey.encode(pages))
   Console.print("Surveyed {count.with_noun("page", "pages")}.")
 }

@@ -1,7 +1,7 @@
 // These tests run the real main on a simulated machine.
 import server/scenarios {
   CommandResult, check_all_or_nothing, check_concurrent, read_file, read_file_bytes, remove_file,
-  run_command, write_file,
+  run_command, start_command, wait, write_file,
 }
 
 fn with_site(scene: fn()) {
@@ -37,6 +37,16 @@ test "a survey replaces nothing, and stays out of the knowledge base" with scena
       == refused(`"kb/docs/saved" is inside the knowledge base, so choose a place outside it`)
     expect run_command("survey nowhere saved") == refused("\"nowhere\": no such file or folder")
     expect read_file("saved") is none
+  })
+}
+
+test "a survey isn't saved until the clock that dates births has ticked" with scenarios {
+  with_site(() => {
+    process = start_command("survey kb saved")
+    wait(10ms)
+    expect read_file_bytes("saved") is none
+    expect process.wait_for_exit(1s) == 0
+    expect read_file_bytes("saved") is not none
   })
 }
 
