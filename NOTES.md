@@ -2,7 +2,7 @@
 
 ## Open questions about the spec
 - **A page turns up elsewhere, and a new file has its old address. Did it move?** An editor that saves by renaming `a.md` to `a.md~` leaves just what archiving a page and writing a new one does. So it's listed as having several possible successors, and isn't redirected. It counts as moved only if another surveyed page took its address.
-- **May a folder's rule cover a page that wasn't matched?** Yes, if that leads nowhere, or to one of the page's possible successors. An exception for every deleted page would swamp the table.
+- **May a folder's rule cover a page that wasn't matched?** Yes, if that leads nowhere, or to one of the page's possible successors, both in one step and for a browser that follows up to 20 redirects. An exception for every deleted page would swamp the table.
 - **Is a deleted page redirected to a duplicate that was there all along?** No, it's listed as vanished. Pages often share boilerplate.
 - **A folder moves into itself, as `/a/` to `/a/old/`. Does it take one rule?** No, two. Rule 2 comes before rule 5, so an exception keeps the pages at `/a/old/` from being redirected again.
 

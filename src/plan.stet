@@ -80,6 +80,17 @@ pub fn make_plan(before: Pages, after: Pages) -> Plan {
     }
   }
 
+  // That's so for a browser too, which asks again, unless its page took a moved page's address.
+  claim every address, was in before {
+    every other, _ in after {
+      if other != address and result.redirects.landing(address) == other {
+        is_successor(other, was, before, after)
+          or (result.findings.fates.get(address) is some(:moved(to))
+            and result.findings.fates.get(to) is some(:moved(_)))
+      }
+    }
+  }
+
   findings = matching.find_pages(before, after)
   redirects = table_for(findings, after)
   Plan { findings, redirects }
@@ -106,8 +117,17 @@ fn table_for(findings: Findings, after: Pages) -> Table {
     }
   }
 
-  // A page with no home costs no rule, unless a folder's rule would mislead its readers. Then it's
-  // held at its address. The table is made again, since one rule may hold a whole folder of them.
+  claim every address, fate in findings.fates {
+    every other, _ in after {
+      if other != address and result.landing(address) == other {
+        fate is :moved(_) or is_possible_successor(other, fate, findings)
+      }
+    }
+  }
+
+  // A page with no home costs no rule, unless a folder's rule would mislead its readers, at once or
+  // by way of another rule. Then it's held at its address. The table is made again, since one rule
+  // may hold a whole folder of them.
   var homes = known_homes(findings, after)
   loop {
     invariant are_homes(homes, findings, after)
@@ -115,7 +135,8 @@ fn table_for(findings: Findings, after: Pages) -> Table {
     redirects = compaction.smallest_table(homes)
     misled = findings.fates.keys().filter(
       address => not homes.has(address)
-        and misleads(redirects.resolve(address), findings.fates[address], findings, after)
+        and (misleads(redirects.resolve(address), findings.fates[address], findings, after)
+          or misleads(redirects.follow(address), findings.fates[address], findings, after))
     )
     if misled.is_empty() { return redirects }
     for address in misled {

@@ -201,3 +201,18 @@ test "a folder that moved whole takes one rule" (reshuffle: Reshuffle, folder: F
   if folder is :top { expected.rules["/new/".bytes] = "/new/".bytes }
   expect make_plan(before, after).redirects.rules == expected.rules
 }
+
+test "a deleted page isn't passed on to a stranger by a second rule" {
+  var before = tree([("/new/index", file(1, "deleted")), ("/now/index", file(2, "other"))])
+  var after = tree([("/old/index", file(2, "other"))])
+  before["/new/leads-nowhere".bytes] = file(3, "deleted too")
+  for inode in 10..20 {
+    (from, to) = if inode < 13 { ("new", "now") } else { ("now", "old") }
+    before["/{from}/{inode}".bytes] = file(inode, "page {inode}")
+    after["/{to}/{inode}".bytes] = file(inode, "page {inode}")
+  }
+
+  redirects = make_plan(before, after).redirects
+  expect redirects.resolve(redirects.resolve("/new/index")).utf8_lossy() == "/new/index"
+  expect redirects.resolve("/new/leads-nowhere").utf8_lossy() == "/now/leads-nowhere"
+}

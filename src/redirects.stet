@@ -54,6 +54,54 @@ pub fn Table.resolve(self, address: [u8]) -> Address {
   copy address
 }
 
+// The Fetch standard has a browser give up after this many.
+const most_redirects = 20
+
+spec fn sent_repeatedly(rules: Map<Address, Address>, address: [u8], times: Int) -> [u8] {
+  if times <= 0 { return address }
+  sent = sent_repeatedly(rules, address, times - 1)
+  sent_within(rules, sent, sent.size)
+}
+
+// What `follow` returns, for use in claims.
+pub spec fn Table.landing(self, address: [u8]) -> [u8] {
+  claim if @destination(@destination(address)) == @destination(address) {
+    result == @destination(address)
+  } by {
+    stays_settled(@rules, address, 1, most_redirects)
+  }
+
+  sent_repeatedly(@rules, address, most_redirects)
+}
+
+// Returns where a browser ends up, since it asks again after each redirect.
+pub fn Table.follow(self, address: [u8]) -> Address {
+  claim result == @landing(address)
+
+  var current = copy address
+  for times in 0..most_redirects {
+    invariant current == sent_repeatedly(@rules, address, times)
+
+    next = @resolve(current)
+    if next == current {
+      proof stays_settled(@rules, address, times, most_redirects)
+      break
+    }
+
+    current = next
+  }
+
+  current
+}
+
+proof fn stays_settled(rules: Map<Address, Address>, address: [u8], times: Int, later: Int) {
+  require 0 <= times <= later
+  require sent_repeatedly(rules, address, times + 1) == sent_repeatedly(rules, address, times)
+  claim sent_repeatedly(rules, address, later) == sent_repeatedly(rules, address, times)
+
+  if later > times { stays_settled(rules, address, times, later - 1) }
+}
+
 // Adds a rule for this page alone, unless the table already sends it to `home`.
 pub fn Table.send(edit self, page: PageAddress, home: [u8]) {
   claim @destination(page) == home
