@@ -33,3 +33,5 @@ pub fn decode(saved: [u8]) -> Pages {
   survey = bytes.try_decode<Survey>(body) else fail Unreadable.other_version
   survey.pages
 }
+
+pub proof fn survey_reads_back(pages: Pages) { claim decode(encode(pages)) == pages }

@@ -1,3 +1,4 @@
+import ./pages { FileNumber, Page }
 import ./samples { file, tree, undated }
 
 test "a survey reads back as it was saved" (pages: Pages) { expect decode(encode(pages)) == pages }
@@ -16,4 +17,19 @@ test "a survey that's cut short or has any byte changed is refused" {
 fn refusal(saved: [u8]) -> Unreadable? {
   _ = decode(saved) catch reason { return reason }
   none
+}
+
+const first_survey: [u8] = embed "golden/first.survey"
+
+// A survey can't be taken again once the pages have moved, so later versions have to read this one.
+test "a survey from the first version is still read" {
+  var pages = tree([("/a", file(1, "a")), ("/b/c", undated(2, "c"))])
+  pages["/empty".bytes] = Page { ..file(3, ""), modified: -1, contents: :empty("empty".bytes) }
+  pages["/link".bytes] = Page {
+    ..undated(4, ""),
+    number: FileNumber { device: 7, inode: 4 },
+    contents: :link("a".bytes),
+  }
+
+  expect decode(first_survey) == pages
 }

@@ -86,3 +86,55 @@ expect_report <<END
 Redirects (the longest matching prefix wins):
   /faq -> /faq/index
 END
+
+# Nothing of a file or a folder can change without its change time doing so.
+snapshot() { find . -printf '%p %y %i %m %s %T@ %C@\n' | sort; }
+
+expect_refusal() {
+  status=0
+  "$PROGRAM" survey . "$1" 2> ../error || status=$?
+  { [ $status = 1 ] && grep -q "$2" ../error; } || { echo "$1 wasn't refused: $2"; exit 1; }
+}
+
+begin never-changed
+mkdir docs
+echo a > docs/a.md
+ln -s kb/docs ../shortcut
+ln -s kb/new ../dangling
+snapshot > ../before
+survey
+cp ../saved ../first
+expect_refusal ../saved "already exists"
+expect_refusal ../dangling "already exists"
+for inside in saved ../kb/saved ../shortcut/saved ../shortcut/../saved; do
+  expect_refusal $inside "inside the knowledge base"
+done
+expect_report < /dev/null
+snapshot | diff ../before -
+cmp ../first ../saved
+
+# The number is reused as soon after the old file's birth as a survey allows.
+for try in 1 2 3 4 5 6 7 8 9 10; do
+  begin reused-at-once-$try
+  python3 -c '
+import os, subprocess
+open("old.md", "w").write("old")
+subprocess.run([os.environ["PROGRAM"], "survey", ".", "../saved"], check=True, capture_output=True)
+os.remove("old.md")
+open("new.md", "w").write("new")'
+  printf 'Vanished:\n  /old.md\n' | expect_report
+done
+
+begin relocated
+mkdir docs
+echo a > docs/a.md
+echo b > docs/b.md
+echo index > index.md
+survey
+cp -R . ../elsewhere
+cd ../elsewhere
+mv docs guides
+expect_report <<END
+Redirects (the longest matching prefix wins):
+  /docs/ -> /guides/
+END
