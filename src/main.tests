@@ -1,8 +1,10 @@
 // These tests run the real main on a simulated machine.
 import server/scenarios {
   CommandResult, check_all_or_nothing, check_concurrent, read_file, read_file_bytes, remove_file,
-  run_command, start_command, wait, write_file,
+  run_command, write_file,
 }
+import system { FakeDisk, FakeEnv, FakeStdout }
+import unix { FileControl, FileInfo }
 
 fn with_site(scene: fn()) {
   files: List<(Str, [u8])> = [
@@ -40,14 +42,20 @@ test "a survey replaces nothing, and stays out of the knowledge base" with scena
   })
 }
 
-test "a survey isn't saved until the clock that dates births has ticked" with scenarios {
-  with_site(() => {
-    process = start_command("survey kb saved")
-    wait(10ms)
-    expect read_file_bytes("saved") is none
-    expect process.wait_for_exit(1s) == 0
-    expect read_file_bytes("saved") is not none
-  })
+// A fake disk takes time to save too, which mustn't pass for the wait.
+test "a survey waits for the clock that dates births to tick"
+    with Fs, Disk, FileInfo, FileControl = FakeDisk.new(),
+      Stdout, Console = FakeStdout.new(),
+      Env = FakeEnv { arguments: ["survey", "kb", "saved"], trusts_arguments: true } {
+  Fs.write_file("kb/a", "a")
+  saving = time_taken(() => io.save_new("other", "text"))
+  expect time_taken(() => expect main() == 0) > saving + 10ms
+}
+
+fn time_taken<E>(work: fn() fails E) -> Duration {
+  started = Clock.monotonic()
+  work()
+  Clock.monotonic() - started
 }
 
 test "whatever fails, a survey is saved whole or not at all" with scenarios {
