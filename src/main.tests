@@ -42,14 +42,14 @@ test "a survey replaces nothing, and stays out of the knowledge base" with scena
   })
 }
 
-// A fake disk takes time to save too, which mustn't pass for the wait.
+// A fake disk takes time to read and save, which mustn't pass for the wait.
 test "a survey waits for the clock that dates births to tick"
     with Fs, Disk, FileInfo, FileControl = FakeDisk.new(),
       Stdout, Console = FakeStdout.new(),
       Env = FakeEnv { arguments: ["survey", "kb", "saved"], trusts_arguments: true } {
   Fs.write_file("kb/a", "a")
-  saving = time_taken(() => io.save_new("other", "text"))
-  expect time_taken(() => expect main() == 0) > saving + 10ms
+  disk_time = time_taken(() => io.save_new("other", survey.encode(scanning.scan("kb"))))
+  expect time_taken(() => expect main() == 0) > disk_time + 10ms
 }
 
 fn time_taken<E>(work: fn() fails E) -> Duration {
