@@ -74,7 +74,6 @@ proof fn arrivals_tell(
   prove arrivals.has(now.identity()) == any _, page in before { is_same_file(page, now) }
   if arrivals.has(now.identity()) { return }
 
-  prove is_copied_to(address, now, before, after)
   prove every from, page in before {
     shows_arrival(:contents(now.contents), from, page, after, candidates)
       == (not is_still_at(from, page, after) and is_only_successor(address, page, before, after))
@@ -102,8 +101,9 @@ proof fn only_copy(
   group = candidates[:contents(was.contents)]
   prove group.has(to)
   if group.size > 1 {
+    // Both of these are copies, and they can't both be `to`.
     prove group.keys()[0] != group.keys()[1]
     prove is_copied_to(group.keys()[0], was, before, after)
-    prove is_copied_to(group.keys()[1], was, before, after)
+      and is_copied_to(group.keys()[1], was, before, after)
   }
 }
