@@ -51,25 +51,46 @@ A page that got both a new file and new contents can't be traced. It has stayed 
 its address, and has vanished otherwise.
 
 ## What's proved and what's tested
-Proved, for any two lists of pages, about the table in memory:
-- With the longest matching prefix winning, it sends every page that was found to have moved to its
-  new home in one step.
+Proved, for any two lists of pages, about the plan in memory:
+- Each page is rightly called stayed put, moved, vanished or ambiguous, as "How a page is found" and
+  NOTES.md define those. src/successors.stet states them apart from the code. So no move is missed,
+  and a page has only vanished if it has no possible successor.
+- With the longest matching prefix winning, the table sends every moved page to its new home in one
+  step.
 - A page is never redirected if its address still has the same contents, or the same file by number
   and birth. No other present page is redirected either, unless its address was a moved page's.
 - A page only counts as moved to one with the same contents, or the same number *and* birth, so never
   by a file number alone.
-- No surveyed address is redirected to an existing page without that same evidence.
+- No surveyed address is redirected to an existing page that isn't one of its possible successors.
+  Nor does a browser end up at one by following up to 20 redirects, unless the page moved to an
+  address that another moved page left.
+- The lists that the report is written from have exactly the pages that vanished, and exactly the
+  ambiguous ones, each with all of its possible successors and no others.
 
-It's also proved that `compare` changes no file, and that `survey` can only create a new one.
+Proved about files:
+- `compare` changes no file, and `survey` can only create the one that you name.
+- It does that only after the library has said that the name is outside the knowledge base. The
+  library takes a folder that's mounted in two places for two folders.
+- It waits for more than 10 ms between scanning and saving. That a file which is made afterward has
+  a later birth is assumed of Linux's clock.
+- A survey's bytes decode to the pages that were encoded.
 
-Only tested:
-- That moved pages are found, and that the rest are rightly called rewritten in place, vanished or
-  ambiguous.
-- That no table is smaller for the same destinations, against an exhaustive search of small trees. A
-  page with no successor is held at its address once a rule would mislead its readers, and that
-  choice may cost more rules than the best one.
-- Reading the disk, printing the report and the table, keeping the survey outside the knowledge base,
-  refusing a damaged survey, and saving one whole or not at all.
+The proofs begin with the lists of pages, and end before the text. They don't show that a comparison
+finishes. Only tested:
+- Scanning, on a fake disk and a real one. A mounted disk, a failing disk and a page that changes
+  while it's read are only tried on the fake one.
+- Printing the report and the table, which are read back after generated reshuffles with copies,
+  duplicates, hard links, reused numbers and files with no time of birth.
+- That a folder which moved whole takes one rule, and that no table is smaller for the same
+  destinations. That's against an exhaustive search of small trees, and against the table that
+  rearranged a deep one. A page with no successor is held at its address once a rule would mislead
+  its readers, and that choice may cost more rules than the best one.
+- That the commands join these parts up rightly, refuse a damaged survey, read one from the first
+  version, and save one whole or not at all.
+
+Checked on every run: a survey's checksum, and that a page's size and modification time didn't change
+while it was read. A page or a folder that's moved during a scan can be missed with no warning, so
+run it while nobody is editing.
 
 On 500,000 small pages that were in the disk's cache, a survey took 5 s, and a comparison 7 s and
 420 MB.
