@@ -89,3 +89,9 @@ test "a page isn't displaced by what's only one of several copies" {
   after = [("/a", file(3, "stub")), ("/a~", file(1, "a")), ("/b", file(4, "stub"))]
   expect fates(before, after) == "maybe /a~, maybe /a /b"
 }
+
+test "a page is followed though a duplicate of it took its address" {
+  before = [("/a", file(1, "stub")), ("/b", file(2, "stub"))]
+  after = [("/a", file(2, "stub")), ("/c", file(1, each("stub", "written")))]
+  expect fates(before, after) == "to /c, to /a"
+}

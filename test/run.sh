@@ -87,6 +87,25 @@ Redirects (the longest matching prefix wins):
   /faq -> /faq/index
 END
 
+begin versions-share-a-page
+mkdir now next
+for version in now next; do
+  echo $version > $version/index
+  echo license > $version/license
+done
+survey
+mv now old
+mv next now
+expect_report <<END
+Redirects (the longest matching prefix wins):
+  /next/ -> /now/
+  /now/ -> /old/
+
+Redirected, though another page now has the address:
+  /now/index
+  /now/license
+END
+
 # Nothing of a file or a folder can change without its change time doing so.
 snapshot() { find . -printf '%p %y %i %m %s %T@ %C@\n' | sort; }
 
