@@ -3,7 +3,7 @@ import ./compaction { Homes }
 import ./matching { Fate, Findings, is_evidently }
 import ./pages { Page, Pages }
 import ./redirects { Address, PageAddress, Table }
-import ./successors { is_same_file, is_successor }
+import ./successors { is_renamed_to, is_same_file, is_successor, is_unedited }
 
 pub data Plan { findings: Findings, redirects: Table }
 
@@ -25,6 +25,19 @@ pub fn make_plan(before: Pages, after: Pages) -> Plan {
       if not after.has(address)
           and not before.has(to)
           and is_same_file(was, now)
+          and every other, page in after { other == to or not is_same_file(was, page) } {
+        result.redirects.destination(address) == to
+      }
+    }
+  }
+
+  // It does so too if another surveyed page took its address, however alike the two are.
+  claim every address, was in before {
+    every to, _ in after {
+      if after.get(address) is some(occupant)
+          and is_unedited(occupant, before)
+          and was.born is not none
+          and is_renamed_to(to, was, before, after)
           and every other, page in after { other == to or not is_same_file(was, page) } {
         result.redirects.destination(address) == to
       }

@@ -1,4 +1,4 @@
-import ./reshuffles { Folder, Name, Place, Reshuffle, Site }
+import ./reshuffles { Births, Folder, Name, Place, Reshuffle, Site }
 import ./samples { file, reusing, tree }
 
 // The rules for when four pages have moved from /a/ to /b/, along with these other changes.
@@ -173,6 +173,21 @@ test "pages are found among copies, duplicates, hard links and files with no bir
       expect destination == address
     }
   }
+}
+
+test "however pages trade addresses, each bookmark follows its own file" (
+  births: Births,
+  trades: List<(Place, Place)>,
+) {
+  (before, _) = Reshuffle { births, earlier: [], later: [] }.play()
+  var after = copy before
+  for (first, second) in trades {
+    id = after.ids[first.address()]
+    after.ids[first.address()] = replace(edit after.ids[second.address()], id)
+  }
+
+  redirects = make_plan(before.pages(), after.pages()).redirects
+  for address, id in before.ids { expect after.ids[redirects.resolve(address)] == id }
 }
 
 test "a folder that moved whole takes one rule" (reshuffle: Reshuffle, folder: Folder) {
