@@ -19,6 +19,7 @@
 - A link's contents are its target's name. Links below the top folder are never followed, but mounted disks are entered.
 - Empty files have the same contents only if they have the same name.
 - A time of birth that's a whole second is ignored, as too coarse to tell two files apart.
+- With no time of birth, which a link never has, a page stayed put if its address has the same contents and modification time, wherever its file number is now.
 - Duplicates that were merged into one new page are all redirected to it.
 - Of equally small tables, the one with narrower rules is chosen.
 - If any page or folder can't be read, or a page changes while it's read, the command fails and prints no partial result.

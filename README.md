@@ -41,7 +41,8 @@ command line.
 - Spaces, `%`, `?`, `#`, unprintable characters and bytes that aren't UTF-8 are written as `%XX`.
 
 ## How a page is found
-1. It stayed put if its address has the same file, or the same contents.
+1. It stayed put if its address has the same file. The same contents will do, unless its own file was
+   renamed and a surveyed duplicate took its place.
 2. Otherwise it's looked for by identity: its disk, file number and time of birth. That finds a page
    that was moved and then edited in place. Where there's no time of birth, the number only counts if
    the contents and the modification time are unchanged too.
@@ -57,8 +58,9 @@ Proved, for any two lists of pages, about the plan in memory:
   and a page has only vanished if it has no possible successor.
 - With the longest matching prefix winning, the table sends every moved page to its new home in one
   step.
-- A page is never redirected if its address still has the same contents, or the same file by number
-  and birth. No other present page is redirected either, unless its address was a moved page's.
+- A page is never redirected if its address still has the same file. Nor is it if the address has the
+  same contents, unless its own file was renamed and a surveyed duplicate took its place. No other
+  present page is redirected either, unless its address was a moved page's.
 - A page only counts as moved to one with the same contents, or the same number *and* birth, so never
   by a file number alone.
 - No surveyed address is redirected to an existing page that isn't one of its possible successors.

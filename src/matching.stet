@@ -17,6 +17,9 @@ pub type Fate =
 // For each clue, the present pages that a missing page with that clue may have become.
 pub type Candidates = Map<Clue, Set<PageAddress>>
 
+// Each surveyed file's identity, with the contents that it had.
+type Surveyed = Set<(Clue, Contents)>
+
 pub data Findings { fates: Map<PageAddress, Fate>, candidates: Candidates }
 
 // Whether there's more to connect two pages than a file number. It's for claims, so it doesn't go
@@ -27,7 +30,7 @@ pub spec fn is_evidently(was: Page, now: Page) -> Bool {
 }
 
 pub spec fn is_justified(fate: Fate, address: PageAddress, was: Page, after: Pages) -> Bool {
-  is_in_place = after.get(address) is some(occupant) and is_evidently(was, occupant)
+  is_in_place = after.get(address) is some(occupant) and is_same_file(was, occupant)
   match fate {
     :stayed => after.has(address)
     :moved(to) => not is_in_place and after.get(to) is some(now) and is_evidently(was, now)
@@ -45,7 +48,7 @@ pub spec fn is_right(
   after: Pages,
   candidates: Candidates,
 ) -> Bool {
-  if is_still_at(address, was, after) { return fate is :stayed }
+  if is_still_at(address, was, before, after) { return fate is :stayed }
 
   may_be_rewritten = has_newcomer(address, before, after)
   match fate {
@@ -80,25 +83,28 @@ pub fn find_pages(before: Pages, after: Pages) -> Findings {
       and is_right(fate, address, was, before, after, result.candidates)
   }
 
-  candidates = index_candidates(before, after)
-  arrivals = clues_of_arrivals(before, after, candidates)
+  surveyed = index_surveyed(before)
+  candidates = index_candidates(before, after, surveyed)
+  arrivals = clues_of_arrivals(before, after, surveyed, candidates)
   var fates = Map<PageAddress, Fate>()
   for address, was in before {
-    fates[address] = fate_of(address, was, before, after, candidates, arrivals)
+    fates[address] = fate_of(address, was, before, after, surveyed, candidates, arrivals)
   }
 
   Findings { fates, candidates }
 }
 
+fn index_surveyed(before: Pages) -> Surveyed {
+  claim are_surveyed(result, before)
+
+  Set.of(before.map((_, was) => (was.identity(), was.contents)))
+}
+
 // A duplicate or a hard link that was there all along isn't where another page went.
-fn index_candidates(before: Pages, after: Pages) -> Candidates {
+fn index_candidates(before: Pages, after: Pages, surveyed: Surveyed) -> Candidates {
+  proved require are_surveyed(surveyed, before)
   claim are_genuine(result, after)
   claim is_index(result, before, after)
-
-  unedited: Set<(Clue, Contents)> = Set.of(before.map((_, was) => (was.identity(), was.contents)))
-  prove every now: Page {
-    unedited.has((now.identity(), copy now.contents)) == is_unedited(now, before)
-  }
 
   var candidates = Candidates()
   for address, now in after {
@@ -114,7 +120,7 @@ fn index_candidates(before: Pages, after: Pages) -> Candidates {
     }
 
     is_accounted_for = (previous is some(was) and was.contents == now.contents)
-      or unedited.has((now.identity(), copy now.contents))
+      or surveyed.has((now.identity(), copy now.contents))
     if not is_accounted_for {
       candidates.get_or_insert(:contents(now.contents), Set()).add(address)
     }
@@ -124,7 +130,13 @@ fn index_candidates(before: Pages, after: Pages) -> Candidates {
 }
 
 // Returns the clues which show that a present page is a surveyed one, and not a new one.
-fn clues_of_arrivals(before: Pages, after: Pages, candidates: Candidates) -> Set<Clue> {
+fn clues_of_arrivals(
+  before: Pages,
+  after: Pages,
+  surveyed: Surveyed,
+  candidates: Candidates,
+) -> Set<Clue> {
+  proved require are_surveyed(surveyed, before)
   proved require is_index(candidates, before, after)
   claim are_arrivals(result, before, after)
 
@@ -132,19 +144,20 @@ fn clues_of_arrivals(before: Pages, after: Pages, candidates: Candidates) -> Set
   for address, was in before {
     invariant every clue: Clue {
       clues.has(clue) == any from, page in before {
-        not _rest.has(from) and shows_arrival(clue, from, page, after, candidates)
+        not _rest.has(from) and shows_arrival(clue, from, page, before, after, candidates)
       }
     }
 
     clues.add(was.identity())
-    if is_in_place(address, was, after) { continue }
+    proof in_place_is_right(address, was, before, after, surveyed, candidates)
+    if is_in_place(address, was, after, surveyed, candidates) { continue }
     if best_clue(was, candidates) is some(clue) and candidates[clue].size == 1 { clues.add(clue) }
   }
 
   prove every address, was in before {
-    is_still_at(address, was, after) or tells_newcomer(clues, address, before, after)
+    is_still_at(address, was, before, after) or tells_newcomer(clues, address, before, after)
   } by {
-    if not is_still_at(address, was, after) {
+    if not is_still_at(address, was, before, after) {
       arrivals_tell(clues, address, before, after, candidates)
     }
   }
@@ -157,9 +170,11 @@ fn fate_of(
   was: Page,
   before: Pages,
   after: Pages,
+  surveyed: Surveyed,
   candidates: Candidates,
   arrivals: Set<Clue>,
 ) -> Fate {
+  proved require are_surveyed(surveyed, before)
   proved require are_genuine(candidates, after)
   proved require before.get(address) == was
   proved require is_index(candidates, before, after)
@@ -167,7 +182,8 @@ fn fate_of(
   claim is_justified(result, address, was, after)
   claim is_right(result, address, was, before, after, candidates)
 
-  if is_in_place(address, was, after) { return :stayed }
+  proof in_place_is_right(address, was, before, after, surveyed, candidates)
+  if is_in_place(address, was, after, surveyed, candidates) { return :stayed }
 
   // Many editors save a page by putting a new file in its place.
   may_be_rewritten = after.get(address) is some(occupant)
@@ -179,9 +195,23 @@ fn fate_of(
   if group.size == 1 and not may_be_rewritten { :moved(group.keys()[0]) } else { :unsure(clue) }
 }
 
-fn is_in_place(address: PageAddress, was: Page, after: Pages) -> Bool {
-  after.get(address) is some(now)
-    and (now.identity() == was.identity() or now.contents == was.contents)
+fn is_in_place(
+  address: PageAddress,
+  was: Page,
+  after: Pages,
+  surveyed: Surveyed,
+  candidates: Candidates,
+) -> Bool {
+  now = after.get(address) else return false
+  if now.identity() == was.identity() { return true }
+  if now.contents != was.contents { return false }
+
+  // Identity comes first, so a page that was renamed is followed though a duplicate took its place.
+  // But with no births, duplicates that were restored from a backup can have each other's numbers.
+  is_displaced = candidates.has(was.identity())
+    and surveyed.has((now.identity(), copy now.contents))
+    and (was.born is not none or was.modified != now.modified)
+  not is_displaced
 }
 
 fn best_clue(was: Page, candidates: Candidates) -> Clue? {

@@ -95,3 +95,13 @@ test "a page is followed though a duplicate of it took its address" {
   after = [("/a", file(2, "stub")), ("/c", file(1, each("stub", "written")))]
   expect fates(before, after) == "to /c, to /a"
 }
+
+test "a page stayed if a duplicate replaced it and its own file is gone" {
+  before = [("/a", file(1, "same")), ("/b", file(2, "same"))]
+  expect fates(before, [("/a", file(2, "same"))]) == "stayed, to /a"
+}
+
+test "duplicates that only traded numbers haven't moved" {
+  before = [("/a", undated(1, "same")), ("/b", undated(2, "same"))]
+  expect fates(before, [("/a", undated(2, "same")), ("/b", undated(1, "same"))]) == "stayed, stayed"
+}

@@ -3,7 +3,7 @@ import ./compaction { Homes }
 import ./matching { Fate, Findings, is_evidently }
 import ./pages { Page, Pages }
 import ./redirects { Address, PageAddress, Table }
-import ./successors { is_renamed_to, is_same_file, is_successor, is_unedited }
+import ./successors { is_renamed, is_renamed_to, is_same_file, is_successor, is_unedited }
 
 pub data Plan { findings: Findings, redirects: Table }
 
@@ -64,8 +64,16 @@ pub fn make_plan(before: Pages, after: Pages) -> Plan {
 
   // A page that stayed put is never redirected.
   claim every address, was in before {
-    if after.get(address) is some(now) and is_evidently(was, now) {
+    if after.get(address) is some(now) and is_same_file(was, now) {
       result.redirects.destination(address) == address
+    }
+  }
+
+  // Nor is one whose contents did, unless its file moved and a surveyed duplicate took its address.
+  claim every address, was in before {
+    if after.get(address) is some(now) and was.contents == now.contents {
+      result.redirects.destination(address) == address
+        or (is_renamed(was, before, after) and is_unedited(now, before))
     }
   }
 

@@ -130,8 +130,14 @@ fn really_went_to(id: Int, before: Site, after: Site) -> List<PageAddress> {
 fn has_stayed(address: PageAddress, before: Site, after: Site) -> Bool {
   id = before.ids[address]
   now = after.ids.get(address) else return false
-  (now == id and is_traceable(id, before, after))
-    or after.files[now].contents == before.files[id].contents
+  if now == id and is_traceable(id, before, after) { return true }
+
+  contents = before.files[id].contents
+  is_displaced = is_traceable(id, before, after)
+    and after.ids.any((to, other) => other == id and before.ids.get(to) != id)
+    and is_traceable(now, before, after)
+    and before.files[now].contents == contents
+  after.files[now].contents == contents and not is_displaced
 }
 
 fn is_new_at(address: PageAddress, before: Site, after: Site) -> Bool {

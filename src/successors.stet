@@ -11,8 +11,17 @@ pub spec fn is_same_file(was: Page, now: Page) -> Bool {
     and (was.born is not none or (was.modified == now.modified and was.contents == now.contents))
 }
 
-pub spec fn is_still_at(address: PageAddress, was: Page, after: Pages) -> Bool {
-  after.get(address) is some(now) and (is_same_file(was, now) or was.contents == now.contents)
+pub spec fn is_still_at(address: PageAddress, was: Page, before: Pages, after: Pages) -> Bool {
+  after.get(address) is some(now)
+    and (is_same_file(was, now)
+      or (was.contents == now.contents and not made_way_for(now, was, before, after)))
+}
+
+// The page's file was renamed, and `now` is a surveyed page that more than a number tells from it.
+pub spec fn made_way_for(now: Page, was: Page, before: Pages, after: Pages) -> Bool {
+  is_renamed(was, before, after)
+    and is_unedited(now, before)
+    and (was.born is not none or was.modified != now.modified)
 }
 
 // The page's file is at `to`, and not by a hard link that was there all along.
@@ -60,6 +69,7 @@ pub spec fn is_only_successor(to: PageAddress, was: Page, before: Pages, after: 
 pub spec fn has_newcomer(address: PageAddress, before: Pages, after: Pages) -> Bool {
   after.get(address) is some(now) and every from, was in before {
     not is_same_file(was, now)
-      and (is_still_at(from, was, after) or not is_only_successor(address, was, before, after))
+      and (is_still_at(from, was, before, after)
+        or not is_only_successor(address, was, before, after))
   }
 }

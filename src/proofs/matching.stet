@@ -1,6 +1,12 @@
 // Why the indexes of clues give the same answers as comparing every page with every other.
 part of matching
 
+spec fn are_surveyed(surveyed: Surveyed, before: Pages) -> Bool {
+  every now: Page {
+    surveyed.has((now.identity(), copy now.contents)) == is_unedited(now, before)
+  }
+}
+
 spec fn is_candidate(address: PageAddress, clue: Clue, candidates: Candidates) -> Bool {
   candidates.get(clue) is some(group) and group.has(address)
 }
@@ -26,12 +32,13 @@ spec fn shows_arrival(
   clue: Clue,
   address: PageAddress,
   was: Page,
+  before: Pages,
   after: Pages,
   candidates: Candidates,
 ) -> Bool {
   clue == was.identity()
     or (clue == :contents(was.contents)
-      and not is_still_at(address, was, after)
+      and not is_still_at(address, was, before, after)
       and not candidates.has(was.identity())
       and candidates.get(clue) is some(group)
       and group.size == 1)
@@ -39,7 +46,7 @@ spec fn shows_arrival(
 
 spec fn are_arrivals(arrivals: Set<Clue>, before: Pages, after: Pages) -> Bool {
   every address, was in before {
-    is_still_at(address, was, after) or tells_newcomer(arrivals, address, before, after)
+    is_still_at(address, was, before, after) or tells_newcomer(arrivals, address, before, after)
   }
 }
 
@@ -54,6 +61,21 @@ spec fn tells_newcomer(
     == not (arrivals.has(now.identity()) or arrivals.has(:contents(now.contents)))
 }
 
+proof fn in_place_is_right(
+  address: PageAddress,
+  was: Page,
+  before: Pages,
+  after: Pages,
+  surveyed: Surveyed,
+  candidates: Candidates,
+) {
+  require are_surveyed(surveyed, before), is_index(candidates, before, after)
+  claim is_in_place(address, was, after, surveyed, candidates)
+    == is_still_at(address, was, before, after)
+
+  prove candidates.has(was.identity()) == is_renamed(was, before, after)
+}
+
 proof fn arrivals_tell(
   arrivals: Set<Clue>,
   address: PageAddress,
@@ -62,10 +84,10 @@ proof fn arrivals_tell(
   candidates: Candidates,
 ) {
   require is_index(candidates, before, after)
-  require before.get(address) is some(was) and not is_still_at(address, was, after)
+  require before.get(address) is some(was) and not is_still_at(address, was, before, after)
   require every clue: Clue {
     arrivals.has(clue)
-      == any from, page in before { shows_arrival(clue, from, page, after, candidates) }
+      == any from, page in before { shows_arrival(clue, from, page, before, after, candidates) }
   }
 
   claim tells_newcomer(arrivals, address, before, after)
@@ -75,8 +97,9 @@ proof fn arrivals_tell(
   if arrivals.has(now.identity()) { return }
 
   prove every from, page in before {
-    shows_arrival(:contents(now.contents), from, page, after, candidates)
-      == (not is_still_at(from, page, after) and is_only_successor(address, page, before, after))
+    shows_arrival(:contents(now.contents), from, page, before, after, candidates)
+      == (not is_still_at(from, page, before, after)
+        and is_only_successor(address, page, before, after))
   } by {
     if page.contents == now.contents { only_copy(address, page, before, after, candidates) }
   }
