@@ -81,7 +81,13 @@ test "a mounted disk is entered, and its file numbers are kept apart from the to
   expect scan("kb/docs").all((_, page) => page.number.device is none)
 }
 
-type Meddling = append | overwrite | truncate | delete_next_file | delete_next_link
+type Meddling =
+  | append
+  | overwrite
+  | truncate
+  | delete_next_file
+  | delete_next_link
+  | rename(from: Text, to: Text)
 
 // Someone who changes the knowledge base just as the scan has first read from its first page.
 type Editor { plan: Meddling? }
@@ -106,6 +112,7 @@ Editor is Disk {
       :truncate => io.open_to_write("kb/a").resize(0)
       :delete_next_file => io.remove("kb/b")
       :delete_next_link => io.remove("kb/c")
+      :rename(from, to) => io.Folder.open_to_edit("kb").rename(from, to)
     } catch e {
       panic("couldn't meddle: {e}")
     }
@@ -117,7 +124,15 @@ Editor is Disk {
 test "a page that changes while it's read, or goes once it's listed, fails the scan" {
   Fs.write_file("kb/b", "text")
   file_details.make_symlink("a", "kb/c")
-  with Disk = Editor { plan: each(Meddling.all) } {
+  with Disk = Editor {
+    plan: each(:append, :overwrite, :truncate, :delete_next_file, :delete_next_link),
+  } {
+    expect scan("kb") fails io.Error { reason: :changed, .. }
+  }
+}
+
+test "a page that's moved to where the scan has been fails the scan" {
+  with Disk = Editor { plan: :rename("docs/b", "b") } {
     expect scan("kb") fails io.Error { reason: :changed, .. }
   }
 }
