@@ -89,8 +89,8 @@ type Meddling =
   | delete_next_link
   | rename(from: Text, to: Text)
 
-// Someone who changes the knowledge base just as the scan has first read from its first page.
-type Editor { plan: Meddling? }
+// Someone who changes the knowledge base just after one of the scan's reads.
+type Editor { plan: Meddling?, reads_before: Int = 0 }
 
 Editor is Disk {
   forward open, open_like, open_to_change, open_above, save_target, draft, draft_in_turn, draft_like
@@ -105,6 +105,9 @@ Editor is Disk {
     edit into: [u8],
   ) -> Disk.read_at_yielding {
     answer = Disk.read_at_yielding(file, at, edit into)
+    @reads_before -= 1
+    if @reads_before >= 0 { return answer }
+
     meddling = @plan.take() else return answer
     match meddling {
       :append => io.open_to_write("kb/a").add("more")
@@ -134,6 +137,22 @@ test "a page that changes while it's read, or goes once it's listed, fails the s
 test "a page that's moved to where the scan has been fails the scan" {
   with Disk = Editor { plan: :rename("docs/b", "b") } {
     expect scan("kb") fails io.Error { reason: :changed, .. }
+  }
+}
+
+test "whatever is moved and whenever, a scan fails or shows the pages as they once were" {
+  for name in ["docs/deep/c", "more/d", "z"] { Fs.write_file("kb/{name}", name) }
+  file_details.make_symlink("d", "kb/more/link")
+  from = each("a", "docs/b", "docs/deep", "more/link", "z")
+  to = each("b", "docs/a", "more/z", "zz", if from == "docs/deep" { "y" } else { "docs/.hidden" })
+
+  before = scan("kb")
+  reads = Disk.read_at_yielding.calls.size
+  with Disk = Editor { plan: :rename(from, to), reads_before: each(0..reads) } {
+    during = scan("kb") catch io.Error { reason: :changed, .. } { return }
+    after = scan("kb")
+    expect after != before
+    expect during == before or during == after
   }
 }
 
