@@ -22,5 +22,5 @@
 - With no time of birth, which a link never has, a page stayed put if its address has the same contents and modification time, wherever its file number is now.
 - Duplicates that were merged into one new page are all redirected to it.
 - Of equally small tables, the one with narrower rules is chosen.
-- If any page or folder can't be read, or a page changes while it's read, the command fails and prints no partial result.
+- If any page or folder can't be read, a page changes while it's read, or anything is added, removed or renamed during the scan, the command fails and prints no partial result.
 - A survey can't be saved inside the knowledge base. It doesn't record the folder's own path, so the whole knowledge base may be relocated.

@@ -90,9 +90,9 @@ finishes. Only tested:
 - That the commands join these parts up rightly, refuse a damaged survey, read one from the first
   version, and save one whole or not at all.
 
-Checked on every run: a survey's checksum, and that a page's size and modification time didn't change
-while it was read. A page or a folder that's moved during a scan can be missed with no warning, so
-run it while nobody is editing.
+Checked on every run: a survey's checksum, that a page's size and modification time didn't change
+while it was read, and that no folder's change time did during the scan. A disk with a coarse clock
+can hide a change that comes in the same tick as the one before it.
 
 On 500,000 small pages that were in the disk's cache, a survey took 5 s, and a comparison 7 s and
 420 MB.

@@ -3,31 +3,60 @@ import file_details
 import file_trees { WalkEntry }
 import io
 import sha256 { Sha256 }
+import system { FileTime }
 import unix { FileInfo, Metadata }
 import ./pages { Contents, FileNumber, Page, Pages }
 
 const version_control_names: List<Text> = [".git", ".hg", ".svn"]
 
-// Fails if any part can't be read, since its pages would seem to have vanished.
+// Fails if a part can't be read or is moved meanwhile, since its pages would seem to have vanished.
 pub fn scan(path: Path) -> Pages {
   top = io.Folder.open_to_read(path)
+  changes = last_changes(top)
+  pages = read_pages(top)
+  if last_changes(top) != changes { fail io.error(path, :changed) }
+  pages
+}
+
+// Returns when each folder last changed, as it does whenever anything enters or leaves it.
+fn last_changes(top: io.Folder) -> Map<List<u8>, FileTime> {
+  var changes = Map<List<u8>, FileTime>()
+  changes[[]] = file_details.metadata_of(top).changed
+  each_entry(top, entry => if entry.event is :found(:folder) {
+    changes[entry.relative_path] = metadata_of(entry).changed
+  })
+
+  changes
+}
+
+fn read_pages(top: io.Folder) -> Pages {
   top_device = file_details.metadata_of(top).device
   var pages = Pages()
-  file_trees.walk_in(top, entry => {
-    if version_control_names.any(name => name.bytes == entry.name) { return :skip }
-
+  each_entry(top, entry => {
     page = match entry.event {
       :found(:file) => read_file(entry, top_device)
       :found(:link) => read_link(entry, top_device)
-      :failed(reason) => fail file_trees.error_at(entry, reason)
-      else => return :enter
+      else => return
     }
 
     pages[concat(["/", entry.relative_path])] = page
-    :enter
   })
 
   pages
+}
+
+fn each_entry(top: io.Folder, visit: fn(WalkEntry) fails io.Error) {
+  file_trees.walk_in(top, entry => {
+    if version_control_names.any(name => name.bytes == entry.name) { return :skip }
+    if entry.event is :failed(reason) { fail file_trees.error_at(entry, reason) }
+
+    visit(entry)
+    :enter
+  })
+}
+
+fn metadata_of(entry: WalkEntry) -> Metadata {
+  file_trees.metadata_of(entry) else fail file_trees.error_at(entry, :changed)
 }
 
 // Everything comes from one open file, so it's all about the same one, even if that's replaced.
@@ -43,8 +72,7 @@ fn read_file(entry: WalkEntry, top_device: Int) -> Page {
 
 // A link has an address that people bookmark, so it's a page. It's never followed.
 fn read_link(entry: WalkEntry, top_device: Int) -> Page {
-  metadata = file_trees.metadata_of(entry) else fail file_trees.error_at(entry, :changed)
-  page_of(metadata, top_device, none, :link(file_trees.link_target_of(entry)))
+  page_of(metadata_of(entry), top_device, none, :link(file_trees.link_target_of(entry)))
 }
 
 fn page_of(metadata: Metadata, top_device: Int, born: Int?, take contents: Contents) -> Page {

@@ -149,11 +149,17 @@ test "whatever is moved and whenever, a scan fails or shows the pages as they on
   before = scan("kb")
   reads = Disk.read_at_yielding.calls.size
   with Disk = Editor { plan: :rename(from, to), reads_before: each(0..reads) } {
-    during = scan("kb") catch io.Error { reason: :changed, .. } { return }
+    during: Pages? = some(scan("kb")) catch io.Error { reason: :changed, .. } { none }
     after = scan("kb")
     expect after != before
-    expect during == before or during == after
+    expect during is none or during == before or during == after
   }
+}
+
+test "version control may carry on during a scan" {
+  whole = scan("kb")
+  with Disk = Editor { plan: :rename(".git/config", ".git/other") } { expect scan("kb") == whole }
+  expect Fs.files.has("kb/.git/other")
 }
 
 test "whichever call to the disk fails, a scan fails or finds every page" {
