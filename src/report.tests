@@ -60,6 +60,7 @@ test "the report lists every page that needs an editor" {
 
 expect escaped("/café/a b\t\n%?#.md") == "/café/a%20b%09%0A%25%3F%23.md"
 expect escaped(['/', 0xff, 0x1b]) == "/%FF%1B"
+expect escaped(`/\site.example/a\b`) == "/%5Csite.example/a%5Cb"
 
 test "any address can be read back from its one column" (address: List<u8>) {
   text = escaped(address)
