@@ -68,6 +68,18 @@ test "any address can be read back from its one column" (address: List<u8>) {
   expect text.bytes.all(byte => byte > ' ')
 }
 
+// The path that a browser asks for when it's given a link, by the URL standard.
+fn requested_path(link: Str) -> List<u8>? {
+  path = link.trim().cut('#').0.cut('?').0.replace(`\`, "/")
+  path.bytes.filter(byte => byte is not '\t' | '\n' | '\r').percent_decode()
+}
+
+test "a browser asks for the address that was written, whatever byte is in it" {
+  byte = u8(each(1..256))
+  address: List<u8> = ['/', 'a', byte, '4', '1', byte]
+  expect requested_path(escaped(address)) == address
+}
+
 // Reads the lines below a heading, without their indent.
 fn lines_under(title: Str, report: Str) -> List<Text> {
   block = report.split_text("\n\n").first_where(block => block.starts_with(title)) else return []
