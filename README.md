@@ -38,7 +38,7 @@ command line.
   and means "don't redirect".
 - If pages took each other's addresses, the report lists those addresses. Look at them before you
   serve the table as HTTP redirects, since a browser would ask again and be redirected twice.
-- Spaces, `%`, `?`, `#`, unprintable characters and bytes that aren't UTF-8 are written as `%XX`.
+- Spaces, `%`, `?`, `#`, `\`, unprintable characters and bytes that aren't UTF-8 are written as `%XX`.
 
 ## How a page is found
 1. It stayed put if its address has the same file. The same contents will do, unless its own file was

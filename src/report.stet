@@ -140,4 +140,6 @@ fn escaped(address: [u8]) -> Text {
   text
 }
 
-fn needs_escape(char: Char) -> Bool { char is ' ' | '%' | '?' | '#' or char.is_unsafe_to_print() }
+fn needs_escape(char: Char) -> Bool {
+  char is ' ' | '%' | '?' | '#' | '\\' or char.is_unsafe_to_print()
+}
