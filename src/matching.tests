@@ -1,5 +1,5 @@
 import ./pages { FileNumber }
-import ./samples { file, reusing, tree, undated }
+import ./samples { empty, file, reusing, tree, undated }
 
 // Returns each surveyed page's fate, in order.
 fn fates(before: [(Str, Page)], after: [(Str, Page)]) -> Text {
@@ -104,4 +104,10 @@ test "a page stayed if a duplicate replaced it and its own file is gone" {
 test "duplicates that only traded numbers haven't moved" {
   before = [("/a", undated(1, "same")), ("/b", undated(2, "same"))]
   expect fates(before, [("/a", undated(2, "same")), ("/b", undated(1, "same"))]) == "stayed, stayed"
+}
+
+test "an empty page that's renamed is still a surveyed duplicate" {
+  before = [("/x", empty(1, "x")), ("/y", empty(2, "y"))]
+  expect fates(before, [("/x", empty(2, "x")), ("/z", file(1, "written"))]) == "to /z, to /x"
+  expect fates(before, [("/a/x", empty(2, "x"))]) == "vanished, to /a/x"
 }

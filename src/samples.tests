@@ -18,6 +18,8 @@ pub fn reusing(inode: Int, text: Str) -> Page { Page { ..file(inode, text), born
 // A file on a disk that doesn't record births.
 pub fn undated(inode: Int, text: Str) -> Page { Page { ..file(inode, text), born: none } }
 
+pub fn empty(inode: Int, name: [u8]) -> Page { Page { ..file(inode, ""), contents: :empty(name) } }
+
 pub fn tree(files: [(Str, Page)]) -> Pages {
   var pages = Pages()
   for (address, page) in files { pages[address.bytes] = page }
