@@ -1,5 +1,5 @@
 import ./reshuffles { Births, Folder, Name, Place, Reshuffle, Site }
-import ./samples { file, reusing, tree }
+import ./samples { empty, file, reusing, tree }
 
 // The rules for when four pages have moved from /a/ to /b/, along with these other changes.
 fn rules_beside_a_move(before: [(Str, Page)], after: [(Str, Page)]) -> List<Text> {
@@ -194,6 +194,33 @@ test "however pages trade addresses, each bookmark follows its own file" (
 
   redirects = make_plan(before.pages(), after.pages()).redirects
   for address, id in before.ids { expect after.ids[redirects.resolve(address)] == id }
+}
+
+test "however empty pages are renamed, a bookmark is only redirected to its own file" (
+  renames: List<(Place, Place)>,
+) {
+  var before = Pages()
+  for folder in Folder.all {
+    for name in Name.all {
+      before[address_of(folder, name)] = empty(before.size, name.text)
+    }
+  }
+
+  var after = copy before
+  for (from, to) in renames {
+    page = after.swap_remove(from.address()) else continue
+    after[to.address()] = empty(page.number.inode, to.name.text)
+  }
+
+  redirects = make_plan(before, after).redirects
+  for address, was in before {
+    destination = redirects.resolve(address)
+    if after.keys().first_where(other => after[other].born == was.born) is some(home) {
+      expect destination == home
+    } else {
+      expect destination == address or not after.has(destination)
+    }
+  }
 }
 
 test "a folder that moved whole takes one rule" (reshuffle: Reshuffle, folder: Folder) {
