@@ -1,7 +1,7 @@
 // Finds where each surveyed page went, by its identity on disk and then by its contents.
 part proofs/matching
 
-import ./pages { Clue, Contents, Page, Pages }
+import ./pages { Clue, Page, Pages, Version }
 import ./redirects { PageAddress }
 import ./successors {
   has_newcomer, has_successor, is_copied_to, is_only_successor, is_renamed, is_renamed_to,
@@ -17,8 +17,8 @@ pub type Fate =
 // For each clue, the present pages that a missing page with that clue may have become.
 pub type Candidates = Map<Clue, Set<PageAddress>>
 
-// Each surveyed file's identity, with the contents that it had.
-type Surveyed = Set<(Clue, Contents)>
+// The files as they were in the survey.
+type Surveyed = Set<Version>
 
 pub data Findings { fates: Map<PageAddress, Fate>, candidates: Candidates }
 
@@ -97,7 +97,7 @@ pub fn find_pages(before: Pages, after: Pages) -> Findings {
 fn index_surveyed(before: Pages) -> Surveyed {
   claim are_surveyed(result, before)
 
-  Set.of(before.map((_, was) => (was.identity(), was.contents)))
+  Set.of(before.map((_, was) => was.version()))
 }
 
 // A duplicate or a hard link that was there all along isn't where another page went.
@@ -119,8 +119,8 @@ fn index_candidates(before: Pages, after: Pages, surveyed: Surveyed) -> Candidat
       candidates.get_or_insert(now.identity(), Set()).add(address)
     }
 
-    is_accounted_for = (previous is some(was) and was.contents == now.contents)
-      or surveyed.has((now.identity(), copy now.contents))
+    is_accounted_for =
+      (previous is some(was) and was.contents == now.contents) or surveyed.has(now.version())
     if not is_accounted_for {
       candidates.get_or_insert(:contents(now.contents), Set()).add(address)
     }
@@ -209,7 +209,7 @@ fn is_in_place(
   // Identity comes first, so a page that was renamed is followed though a duplicate took its place.
   // But with no births, duplicates that were restored from a backup can have each other's numbers.
   is_displaced = candidates.has(was.identity())
-    and surveyed.has((now.identity(), copy now.contents))
+    and surveyed.has(now.version())
     and (was.born is not none or was.modified != now.modified)
   not is_displaced
 }

@@ -33,3 +33,10 @@ pub fn Page.identity(self) -> Clue {
     :untouched(@number, @modified, @contents)
   }
 }
+
+// A file and what's in it, which no rename changes. So an empty file's name is left out.
+pub data Version { identity: Clue, contents: Contents? }
+
+pub fn Page.version(self) -> Version {
+  Version { identity: @identity(), contents: if @contents is :empty(_) { none } else { @contents } }
+}

@@ -31,8 +31,13 @@ pub spec fn is_renamed_to(to: PageAddress, was: Page, before: Pages, after: Page
     and not (before.get(to) is some(previous) and is_same_file(previous, now))
 }
 
+// Renaming an empty file isn't an edit, though it changes what stands in for its contents.
 pub spec fn is_unedited(now: Page, before: Pages) -> Bool {
-  any _, was in before { is_same_file(was, now) and was.contents == now.contents }
+  any _, was in before {
+    is_same_file(was, now)
+      and (was.contents == now.contents
+        or (was.contents is :empty(_) and now.contents is :empty(_)))
+  }
 }
 
 // The page's contents are at `to`, and not in a duplicate that was there or was moved there.

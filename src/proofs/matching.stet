@@ -2,9 +2,7 @@
 part of matching
 
 spec fn are_surveyed(surveyed: Surveyed, before: Pages) -> Bool {
-  every now: Page {
-    surveyed.has((now.identity(), copy now.contents)) == is_unedited(now, before)
-  }
+  every now: Page { surveyed.has(now.version()) == is_unedited(now, before) }
 }
 
 spec fn is_candidate(address: PageAddress, clue: Clue, candidates: Candidates) -> Bool {
