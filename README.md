@@ -30,7 +30,7 @@ That prints:
 
 `reshuffle compare kb before.survey --table > redirects.tsv` writes just the rules, each as a prefix,
 a tab and its replacement. The exit code is 1 if something can't be read or saved, and 2 for a wrong
-command line.
+command line. It's 101 if a survey was saved, but the line that says so couldn't be printed.
 
 ## Using the table
 - A prefix that ends in a slash matches everything below that folder. Any other matches one page.
@@ -49,7 +49,10 @@ command line.
 3. Then it's looked for by its contents (SHA-256), which finds a page that was copied.
 
 A page that got both a new file and new contents can't be traced. It has stayed put if a new file has
-its address, and has vanished otherwise.
+its address, and has vanished otherwise. `sed -i` makes new files, so compare before you mend links.
+
+A disk that records births is trusted to keep its file numbers. If it doesn't, as FAT may not between
+mounts, pages that were made in the same instant can be taken for each other.
 
 ## What's proved and what's tested
 Proved, for any two lists of pages, about the plan in memory:
@@ -82,7 +85,8 @@ finishes. Only tested:
 - Scanning, on a fake disk and a real one. A mounted disk, a failing disk and a page that changes
   while it's read are only tried on the fake one.
 - Printing the report and the table, which are read back after generated reshuffles with copies,
-  duplicates, hard links, reused numbers and files with no time of birth.
+  duplicates, hard links, reused numbers and files with no time of birth. That includes the list of
+  addresses that pages took from each other.
 - That a folder which moved whole takes one rule, and that no table is smaller for the same
   destinations. That's against an exhaustive search of small trees, and against the table that
   rearranged a deep one. A page with no successor is held at its address once a rule would mislead
