@@ -51,6 +51,10 @@ command line. It's 101 if a survey was saved, but the line that says so couldn't
 A page that got both a new file and new contents can't be traced. It has stayed put if a new file has
 its address, and has vanished otherwise. `sed -i` makes new files, so compare before you mend links.
 
+Addresses that go through a link to a folder don't count. So `/latest/page` doesn't follow the link
+`/latest` when that moves, and a folder's rule can redirect it, with no warning, though both stayed.
+A rule can also lead a deleted page through such a link to an unrelated one.
+
 A disk that records births is trusted to keep its file numbers. If it doesn't, as FAT may not between
 mounts, pages that were made in the same instant can be taken for each other.
 
