@@ -118,3 +118,57 @@ test "a wrong command line exits with 2" with scenarios {
     expect run_command("--help").stdout.contains("usage")
   })
 }
+
+test "a backup isn't counted, and is nobody's successor" with scenarios {
+  files: List<(Str, [u8])> = [
+    ("before/docs/a.md", "A\n"),
+    ("before/docs/b.md", "B\n"),
+    ("before/docs/b.md~", "B, a draft\n"),
+    ("before/home.md", "Home\n"),
+    ("after/guides/a.md", "A\n"),
+    ("after/guides/a.md.bak", "A\n"),
+    ("after/guides/b.md", "B\n"),
+    ("after/guides/b.md~", "B\n"),
+    ("after/home.md", "Home, edited\n"),
+    ("after/home.md~", "Home\n"),
+  ]
+  scenarios.run(main, autostart: false, files: files, () => {
+    expect run_command("survey before saved") == CommandResult { stdout: "Surveyed 3 pages.\n" }
+    stdout = """
+      3 pages surveyed: 1 stayed put, 2 moved, 0 vanished, 0 with several possible successors.
+
+      Redirects (the longest matching prefix wins):
+        /docs/ -> /guides/
+
+      """
+    expect run_command("compare after saved") == CommandResult { stdout }
+  })
+}
+
+test "a page that left only a backup vanished, and no other name is special" with scenarios {
+  files: List<(Str, [u8])> = [
+    ("before/gone.md", "Gone\n"),
+    ("before/keep.md", "Keep\n"),
+    ("after/gone.md.bak", "Gone\n"),
+    ("after/keep.md", "Keep\n"),
+  ]
+  scenarios.run(main, autostart: false, files: files, () => {
+    for name in ["p.md", "q.bak.md", "r.BAK", "~s.md"] {
+      write_file("before/x.bak/{name}", "About {name}\n")
+      write_file("after/y~/{name}", "About {name}\n")
+    }
+
+    expect run_command("survey before saved") == CommandResult { stdout: "Surveyed 6 pages.\n" }
+    stdout = """
+      6 pages surveyed: 1 stayed put, 4 moved, 1 vanished, 0 with several possible successors.
+
+      Redirects (the longest matching prefix wins):
+        /x.bak/ -> /y~/
+
+      Vanished:
+        /gone.md
+
+      """
+    expect run_command("compare after saved") == CommandResult { stdout }
+  })
+}

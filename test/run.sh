@@ -106,6 +106,21 @@ Redirected, though another page now has the address:
   /now/license
 END
 
+# sed renames each page's own file to the backup. The index stayed put.
+begin links-mended-with-backups
+mkdir docs
+for page in docs/a docs/b docs/c docs/d index; do echo "$page links to /docs/" > $page.md; done
+survey
+mv docs guides
+sed -i.bak s,/docs/,/guides/, guides/*.md index.md
+expect_report <<END
+Vanished:
+  /docs/a.md
+  /docs/b.md
+  /docs/c.md
+  /docs/d.md
+END
+
 # Nothing of a file or a folder can change without its change time doing so.
 snapshot() { find . -printf '%p %y %i %m %s %T@ %C@\n' | sort; }
 
