@@ -1,6 +1,7 @@
 // The command line.
 import cli
 import io
+import ./pages { has_no_backups }
 import ./plan
 import ./report
 import ./scanning
@@ -8,6 +9,9 @@ import ./survey
 
 // No command, now or later, changes a file in any other way.
 claim never uses files except [files.read, save_survey]
+
+// A backup is often the page's own file, so it would be taken for where the page went.
+claim before plan.make_plan(before, after) { has_no_backups(before) and has_no_backups(after) }
 
 // Works out the redirects for a knowledge base that has been reorganized.
 data Options { command: Command }

@@ -1,10 +1,12 @@
 // These tests run the real main on a simulated machine.
+import file_details
 import server/scenarios {
   CommandResult, check_all_or_nothing, check_concurrent, read_file, read_file_bytes, remove_file,
   run_command, write_file,
 }
 import system { FakeDisk, FakeEnv, FakeStdout }
-import unix { FileControl, FileInfo }
+import unix { FakeStderr, FileControl, FileInfo, Stderr }
+import ./reshuffles { Place, Reshuffle }
 
 fn with_site(scene: fn()) {
   files: List<(Str, [u8])> = [
@@ -171,4 +173,61 @@ test "a page that left only a backup vanished, and no other name is special" wit
       """
     expect run_command("compare after saved") == CommandResult { stdout }
   })
+}
+
+// Runs main on the test's own fake disk.
+fn run_main(arguments: Str) -> CommandResult {
+  with Stdout, Console = FakeStdout.new(),
+      Stderr = FakeStderr {},
+      Env = FakeEnv {
+        arguments: arguments.words().map(word => copy word),
+        trusts_arguments: true,
+      } {
+    exit_code = main()
+    CommandResult { exit_code, stdout: Stdout.out.utf8_lossy(), stderr: Stderr.bytes.utf8_lossy() }
+  }
+}
+
+table Suffix | text: Str {
+  tilde      | "~"
+  bak        | ".bak"
+}
+
+type BackupKind = same_file | duplicate | unreadable | symbolic_link
+
+// A backup of any file that's a page or was surveyed, left anywhere.
+data Backup { of_file: u8, beside: Place, suffix: Suffix, kind: BackupKind }
+
+fn Backup.write_to_disk(self) {
+  disk = io.Folder.open_to_edit(".")
+  ids = disk.list_names("files")
+  original = "files/{ids[Int(@of_file) % ids.size]}"
+  path = "kb{@beside.address().utf8_lossy()}{@suffix.text}"
+  disk.remove(path)
+  match @kind {
+    :same_file => file_details.make_hard_link_in(disk, original, path)
+    :duplicate => disk.copy_file(original, path)
+    :unreadable => disk.save(path, "private", mode: 0o200)
+    :symbolic_link => file_details.make_symlink_below(disk, path, @beside.name.text)
+  }
+}
+
+test "nothing that's printed depends on the backups that are lying around" (
+  reshuffle: Reshuffle,
+  earlier_backups: List<Backup>,
+  later_backups: List<Backup>,
+) with Fs, Disk, FileInfo, FileControl = FakeDisk.new() {
+  (before, after) = reshuffle.play()
+  before.write_to_disk()
+  surveyed = run_main("survey kb tidy")
+  for backup in earlier_backups { backup.write_to_disk() }
+  expect run_main("survey kb untidy") == surveyed
+
+  after.write_to_disk()
+  reported = run_main("compare kb tidy")
+  tabled = run_main("compare kb tidy --table")
+  expect reported.exit_code == 0 and tabled.exit_code == 0
+  for backup in later_backups { backup.write_to_disk() }
+  expect run_main("compare kb untidy") == reported
+  expect run_main("compare kb untidy --table") == tabled
 }

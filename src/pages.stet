@@ -3,6 +3,19 @@ import ./redirects { PageAddress }
 
 pub type Pages = Map<PageAddress, Page>
 
+// Whether the file or link at this address is an editor's backup, and so isn't a page.
+pub fn is_backup(address: [u8]) -> Bool { address.ends_with("~") or address.ends_with(".bak") }
+
+expect ["/a.md~", "/a.md.bak", "/a/~", "/a/.bak"].all(address => is_backup(address))
+
+expect not ["/a.BAK", "/a.bak.md", "/~a", "/kebak", "/a~/b", "/a.bak/b"].any(
+  address => is_backup(address)
+)
+
+pub spec fn has_no_backups(pages: Pages) -> Bool {
+  every address, _ in pages { not is_backup(address) }
+}
+
 pub data Page {
   number: FileNumber,
   born: Int?,      // when the file was created, in nanoseconds since 1970, if the disk records that

@@ -1,4 +1,6 @@
 // A made-up knowledge base for generated tests. Unlike the program, it knows which file is which.
+import file_details
+import io
 import ./pages { Page, Pages }
 import ./redirects { PageAddress }
 import ./samples
@@ -73,6 +75,23 @@ pub fn Reshuffle.play(self) -> (Site, Site) {
 // What a scan would find.
 pub fn Site.pages(self) -> Pages {
   Map.of_pairs(@ids.map((address, id) => (address, @files[id])))
+}
+
+// Makes kb/ hold just these pages. Each is a hard link into files/, where it keeps its identity.
+pub fn Site.write_to_disk(self) {
+  disk = io.Folder.open_to_edit(".")
+  disk.remove_tree("kb")
+  disk.make_folders("files")
+  for folder in Folder.all { disk.make_folders("kb{folder.path.trim_suffix("/")}") }
+  for address, id in @ids {
+    :hashed(text) = @files[id].contents else panic("a site has no links or empty files")
+    file = disk.open_to_write("files/{id}")
+    if disk.read("files/{id}") != text { file.write_at(0, text) }
+
+    path = "kb{address.utf8_lossy()}"
+    disk.make_folders(path.cut_last('/').0)
+    file_details.make_hard_link_in(disk, "files/{id}", path)
+  }
 }
 
 fn Site.take_step(edit self, step: Step) {
