@@ -2,7 +2,6 @@
 
 ## Open questions about the spec
 - **A page moves, and another surveyed page takes its address. Which one does the address lead to?** The one that moved, by rule 1. A browser then can't reach the other, and is sent on to the wrong page or round a loop. The report lists these addresses, but `--table` gives no warning. It could warn, or leave such rules out.
-- **May an editor's backup or a trash folder be a page's new home?** Yes, as no name is special. So a page that's moved, and then saved by an editor that renames it to `a.md~`, is sent to the backup. Such names could be ignored.
 
 ## Rules that must always hold
 1. With the longest matching prefix winning, the table sends my bookmark to its page's new home in one step.
@@ -11,9 +10,10 @@
 4. If my page vanished or has several possible successors, the editors are told, and I'm never redirected to an unrelated page.
 5. The table is compact: a folder that moved whole takes one rule, however many pages it has, apart from what rules 2 and 4 need.
 6. The knowledge base is never changed, and a saved survey is never overwritten.
+7. I get the same report and table, whether or not backups are lying around.
 
 ## Other rules
-- Every regular file and symbolic link is a page, hidden ones too, apart from anything named `.git`, `.hg` or `.svn` and what's inside it. Folders, pipes and devices aren't pages.
+- Every regular file and symbolic link is a page, hidden ones too, apart from backups, and anything named `.git`, `.hg` or `.svn` and what's inside it. Folders, pipes and devices aren't pages.
 - A link's contents are its target's name. Links below the top folder are never followed, but mounted disks are entered.
 - Addresses that go through a link to a folder don't count. Only the link's own does.
 - Empty files have the same contents only if they have the same name.
@@ -26,5 +26,5 @@
 - A folder's rule may cover an unmatched page, if it leads nowhere or to a possible successor, both in one step and for a browser that follows up to 20 redirects.
 - A folder that moves into itself, or whose name is taken, may need more rules than one, since rule 2 comes before rule 5.
 - Of equally small tables, the one with narrower rules is chosen.
-- If any page or folder can't be read, a page changes while it's read, or anything is added, removed or renamed during the scan, the command fails and prints no partial result.
+- If any page or folder can't be read, a page changes while it's read, or anything, even a backup, is added, removed or renamed during the scan, the command fails and prints no partial result.
 - A survey can't be saved inside the knowledge base. It doesn't record the folder's own path, so the whole knowledge base may be relocated.

@@ -51,6 +51,12 @@ command line. It's 101 if a survey was saved, but the line that says so couldn't
 A page that got both a new file and new contents can't be traced. It has stayed put if a new file has
 its address, and has vanished otherwise. `sed -i` makes new files, so compare before you mend links.
 
+A file or link whose own name ends in `~` or `.bak`, in lower case, is a backup and isn't a page.
+Neither command reads, counts or lists one, even if an earlier survey recorded it. So a page that was
+saved at its old address, leaving a backup, stayed put, and one of which only a backup can be traced
+has vanished. A folder with such a name is an ordinary folder. No other name marks a page as stale,
+so one that's moved to a trash folder, or renamed to `a.md.old`, has moved.
+
 Addresses that go through a link to a folder don't count. So `/latest/page` doesn't follow the link
 `/latest` when that moves, and a folder's rule can redirect it, with no warning, though both stayed.
 A rule can also lead a deleted page through such a link to an unrelated one.
@@ -82,12 +88,14 @@ Proved about files:
   library takes a folder that's mounted in two places for two folders.
 - It waits for more than 10 ms between scanning and saving. That a file which is made afterward has
   a later birth is assumed of Linux's clock.
-- A survey's bytes decode to the pages that were encoded.
+- A survey's bytes decode to the pages that were encoded, less any backups.
+- Neither list that's compared has a backup in it.
 
 The proofs begin with the lists of pages, and end before the text. They don't show that a comparison
 finishes. Only tested:
 - Scanning, on a fake disk and a real one. A mounted disk, a failing disk and a page that changes
   while it's read are only tried on the fake one.
+- Which names are backups, and that both commands print the same with backups as without them.
 - Printing the report and the table, which are read back after generated reshuffles with copies,
   duplicates, hard links, reused numbers and files with no time of birth. That includes the list of
   addresses that pages took from each other.

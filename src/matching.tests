@@ -79,15 +79,15 @@ test "a page that was pasted over another is found there" {
   expect fates(before, [("/b", file(2, "a"))]) == "to /b, stayed"
 }
 
-test "an editor's backup isn't taken for a move" {
-  after = [("/a", file(2, "edited")), ("/a~", file(1, "a"))]
-  expect fates([("/a", file(1, "a"))], after) == "maybe /a~"
+test "a page that's found elsewhere is ambiguous if a new file has its address" {
+  after = [("/a", file(2, "edited")), ("/a.old", file(1, "a"))]
+  expect fates([("/a", file(1, "a"))], after) == "maybe /a.old"
 }
 
 test "a page isn't displaced by what's only one of several copies" {
   before = [("/a", file(1, "a")), ("/stub", file(2, "stub"))]
-  after = [("/a", file(3, "stub")), ("/a~", file(1, "a")), ("/b", file(4, "stub"))]
-  expect fates(before, after) == "maybe /a~, maybe /a /b"
+  after = [("/a", file(3, "stub")), ("/a.old", file(1, "a")), ("/b", file(4, "stub"))]
+  expect fates(before, after) == "maybe /a.old, maybe /a /b"
 }
 
 test "a page is followed though a duplicate of it took its address" {

@@ -30,7 +30,7 @@ test "the report lists every page that needs an editor" {
     ("/final", file(6, "draft")),
     ("/archive", file(7, "final")),
     ("/saved", file(19, "edited")),
-    ("/saved~", file(9, "saved")),
+    ("/saved.old", file(9, "saved")),
   ])
   expect report_on(before, after) == """
     9 pages surveyed: 0 stayed put, 4 moved, 2 vanished, 3 with several possible successors.
@@ -50,7 +50,7 @@ test "the report lists every page that needs an editor" {
         may be /b/stub
         may be /c/stub
       /saved (a different file is there now)
-        may be /saved~
+        may be /saved.old
 
     Redirected, though another page now has the address:
       /final

@@ -5,12 +5,14 @@ import io
 import sha256 { Sha256 }
 import system { FileTime }
 import unix { FileInfo, Metadata }
-import ./pages { Contents, FileNumber, Page, Pages }
+import ./pages { Contents, FileNumber, Page, Pages, has_no_backups, is_backup }
 
 const version_control_names: List<Text> = [".git", ".hg", ".svn"]
 
 // Fails if a part can't be read or is moved meanwhile, since its pages would seem to have vanished.
 pub fn scan(path: Path) -> Pages {
+  claim if succeeds { has_no_backups(result) }
+
   top = io.Folder.open_to_read(path)
   changes = last_changes(top)
   pages = read_pages(top)
@@ -33,13 +35,15 @@ fn read_pages(top: io.Folder) -> Pages {
   top_device = file_details.metadata_of(top).device
   var pages = Pages()
   each_entry(top, entry => {
+    address = concat(["/", entry.relative_path])
+    if is_backup(address) { return }
     page = match entry.event {
       :found(:file) => read_file(entry, top_device)
       :found(:link) => read_link(entry, top_device)
       else => return
     }
 
-    pages[concat(["/", entry.relative_path])] = page
+    pages[address] = page
   })
 
   pages

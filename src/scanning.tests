@@ -49,6 +49,18 @@ test "a page or a folder that can't be read fails the scan" {
   expect scan("kb") fails io.Error { reason: :denied, .. }
 }
 
+test "a backup that can't be read fails nothing, but a folder with such a name does" {
+  suffix = each("~", ".bak")
+  Fs.write_file("kb/a{suffix}", "text")
+  Fs.write_file("kb/docs{suffix}/b", "text")
+  file_details.chmod("kb/a{suffix}", 0)
+  expect scan("kb").keys().map(address => address.utf8_lossy())
+    == ["/a", "/docs/.hidden", "/docs/b", "/docs{suffix}/b"]
+
+  file_details.chmod("kb/docs{suffix}", 0)
+  expect scan("kb") fails io.Error { reason: :denied, .. }
+}
+
 test "a birth that's a whole second is ignored, and one that can't be read fails the scan" {
   FileInfo.id_of.answer_next(:ok(FileIdentity { mount: 1, created: 7_000_000_000 }))
   expect page_at("/a").born is none

@@ -1,7 +1,7 @@
 // The file that a survey is saved in: a heading, a checksum, and then the pages.
 import bytes { Bytes }
 import sha256
-import ./pages { Pages }
+import ./pages { Pages, has_no_backups, is_backup }
 
 const heading = "reshuffle survey\n"
 const checksum_size = 32
@@ -25,13 +25,18 @@ pub fn encode(take pages: Pages) -> List<u8> {
 }
 
 pub fn decode(saved: [u8]) -> Pages {
+  claim if succeeds { has_no_backups(result) }
+
   rest = saved.strip_prefix(heading) else fail Unreadable.not_a_survey
   if rest.size < checksum_size { fail Unreadable.damaged }
   body = rest[checksum_size..]
   if rest[..checksum_size] != sha256.sha256(body) { fail Unreadable.damaged }
 
-  survey = bytes.try_decode<Survey>(body) else fail Unreadable.other_version
+  var survey = bytes.try_decode<Survey>(body) else fail Unreadable.other_version
+  survey.pages.retain((address, _) => not is_backup(address))  // Earlier versions recorded them.
   survey.pages
 }
 
-pub proof fn survey_reads_back(pages: Pages) { claim decode(encode(pages)) == pages }
+pub proof fn survey_reads_back(pages: Pages) {
+  claim decode(encode(pages)) == pages.filter((address, _) => not is_backup(address))
+}

@@ -1,7 +1,15 @@
 import ./pages { FileNumber, Page }
 import ./samples { file, tree, undated }
 
-test "a survey reads back as it was saved" (pages: Pages) { expect decode(encode(pages)) == pages }
+test "a survey's pages read back as they were saved" (pages: Pages) {
+  expect decode(encode(pages)) == pages.filter((address, _) => not is_backup(address))
+}
+
+test "the backups that an earlier survey recorded are left out" {
+  pages = [("/a", file(1, "a")), ("/b~/c", file(2, "c")), ("/d.BAK", file(3, "d"))]
+  backups = [("/a~", file(4, "a")), ("/b~/c.bak", file(5, "draft"))]
+  expect decode(encode(tree(backups[..] + pages))) == tree(pages)
+}
 
 test "a survey that's cut short or has any byte changed is refused" {
   saved = encode(tree([("/a", file(1, "a")), ("/b/c", undated(2, "c"))]))
