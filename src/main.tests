@@ -231,3 +231,29 @@ test "nothing that's printed depends on the backups that are lying around" (
   expect run_main("compare kb untidy") == reported
   expect run_main("compare kb untidy --table") == tabled
 }
+
+test "the table comes with a warning of the pages that it hides" with scenarios {
+  scenarios.run(main, autostart: false, () => {
+    for name in ["x.md", "y z.md"] {
+      for folder in ["before/now", "after/old"] {
+        write_file("{folder}/{name}", "Version 1 of {name}\n")
+      }
+
+      for folder in ["before/next", "after/now"] {
+        write_file("{folder}/{name}", "Version 2 of {name}\n")
+      }
+    }
+
+    expect run_command("survey before saved") == CommandResult { stdout: "Surveyed 4 pages.\n" }
+    stderr = """
+      4 pages surveyed: 0 stayed put, 4 moved, 0 vanished, 0 with several possible successors.
+
+      Redirected, though another page now has the address:
+        /now/x.md
+        /now/y%20z.md
+
+      """
+    expect run_command("compare after saved --table")
+      == CommandResult { stdout: "/next/\t/now/\n/now/\t/old/\n", stderr }
+  })
+}
