@@ -6,6 +6,8 @@ import server/scenarios {
 }
 import system { FakeDisk, FakeEnv, FakeStdout }
 import unix { FakeStderr, FileControl, FileInfo, Stderr }
+import ./printouts { lines_under, read_address, read_rules }
+import ./redirects { Table }
 import ./reshuffles { Place, Reshuffle }
 
 fn with_site(scene: fn()) {
@@ -256,4 +258,22 @@ test "the table comes with a warning of the pages that it hides" with scenarios 
     expect run_command("compare after saved --table")
       == CommandResult { stdout: "/next/\t/now/\n/now/\t/old/\n", stderr }
   })
+}
+
+test "with --table or without, I'm told of just the live pages that are redirected" (
+  reshuffle: Reshuffle,
+) with Fs, Disk, FileInfo, FileControl = FakeDisk.new() {
+  (before, after) = reshuffle.play()
+  before.write_to_disk()
+  expect run_main("survey kb saved").exit_code == 0
+  after.write_to_disk()
+  reported = run_main("compare kb saved")
+  tabled = run_main("compare kb saved --table")
+  expect reported.exit_code == 0 and tabled.exit_code == 0
+
+  served = Table { rules: Map.of_pairs(read_rules(tabled.stdout.lines().map(line => copy line))) }
+  hidden = after.ids.keys().filter(address => served.resolve(address) != address).sorted()
+  for printed in [reported.stdout, tabled.stderr] {
+    expect lines_under("Redirected,", printed).map(line => read_address(line)) == hidden
+  }
 }

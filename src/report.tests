@@ -1,3 +1,4 @@
+import ./printouts { lines_under, read_address, read_rules }
 import ./reshuffles { Reshuffle }
 import ./samples { file, tree }
 
@@ -78,24 +79,6 @@ test "a browser asks for the address that was written, whatever byte is in it" {
   byte = u8(each(1..256))
   address: List<u8> = ['/', 'a', byte, '4', '1', byte]
   expect requested_path(escaped(address)) == address
-}
-
-// Reads the lines below a heading, without their indent.
-fn lines_under(title: Str, report: Str) -> List<Text> {
-  block = report.split_text("\n\n").first_where(block => block.starts_with(title)) else return []
-  block.lines()[1..].map(line => copy line[2..])
-}
-
-fn read_address(line: Str) -> Address {
-  line.cut(' ').0.bytes.percent_decode() else panic("a bad escape in {line}")
-}
-
-fn read_rules(lines: [Text]) -> List<(Address, Address)> {
-  lines.map(line => match line.words().list() {
-    [from, "stays"] => (read_address(from), read_address(from))
-    [from, "->", to] | [from, to] => (read_address(from), read_address(to))
-    else => panic("{line} isn't a rule")
-  })
 }
 
 // Gives each page the successors that are listed next below it.
