@@ -1,7 +1,7 @@
 # Notes
 
 ## Open questions about the spec
-- **A page moves, and another surveyed page takes its address. Which one does the address lead to?** The one that moved, by rule 1. A browser then can't reach the other, and is sent on to the wrong page or round a loop. The report lists these addresses, but `--table` gives no warning. It could warn, or leave such rules out.
+None.
 
 ## Rules that must always hold
 1. With the longest matching prefix winning, the table sends my bookmark to its page's new home in one step.
@@ -11,6 +11,7 @@
 5. The table is compact: a folder that moved whole takes one rule, however many pages it has, apart from what rules 2 and 4 need.
 6. The knowledge base is never changed, and a saved survey is never overwritten.
 7. I get the same report and table, whether or not backups are lying around.
+8. Whenever the table redirects an address that has a page now, I'm told that address, with `--table` or without.
 
 ## Other rules
 - Every regular file and symbolic link is a page, hidden ones too, apart from backups, and anything named `.git`, `.hg` or `.svn` and what's inside it. Folders, pipes and devices aren't pages.

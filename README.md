@@ -29,15 +29,19 @@ That prints:
       /docs/fax.md
 
 `reshuffle compare kb before.survey --table > redirects.tsv` writes just the rules, each as a prefix,
-a tab and its replacement. The exit code is 1 if something can't be read or saved, and 2 for a wrong
-command line. It's 101 if a survey was saved, but the line that says so couldn't be printed.
+a tab and its replacement. Standard error gets the summary, and then the report's section
+"Redirected, though another page now has the address", if it has one. The exit code is still 0.
+
+The exit code is 1 if something can't be read or saved, and 2 for a wrong command line. It's 101 if
+a survey was saved, but the line that says so couldn't be printed.
 
 ## Using the table
 - A prefix that ends in a slash matches everything below that folder. Any other matches one page.
 - Replace the longest matching prefix, **once**. A rule that maps a prefix to itself is an exception,
   and means "don't redirect".
-- If pages took each other's addresses, the report lists those addresses. Look at them before you
-  serve the table as HTTP redirects, since a browser would ask again and be redirected twice.
+- If pages took each other's addresses, you're told those addresses. Look at them before you serve
+  the table as HTTP redirects, since nobody could then reach the pages that are there now. A browser
+  that's sent to one would ask again and be redirected twice.
 - Spaces, `%`, `?`, `#`, `\`, unprintable characters and bytes that aren't UTF-8 are written as `%XX`.
 
 ## How a page is found
@@ -98,7 +102,7 @@ finishes. Only tested:
 - Which names are backups, and that both commands print the same with backups as without them.
 - Printing the report and the table, which are read back after generated reshuffles with copies,
   duplicates, hard links, reused numbers and files with no time of birth. That includes the list of
-  addresses that pages took from each other.
+  addresses that pages took from each other, with `--table` and without.
 - That a folder which moved whole takes one rule, and that no table is smaller for the same
   destinations. That's against an exhaustive search of small trees, and against the table that
   rearranged a deep one. A page with no successor is held at its address once a rule would mislead

@@ -78,7 +78,7 @@ fn compare(folder: cli.File, saved: cli.File, options: Compare) {
   made = plan.make_plan(before, after)
   if options.table {
     io.write_stdout(report.table_text(made.redirects))
-    io.print_error(report.summary(made))
+    io.print_error(report.table_remarks(made, after).trim_suffix("\n"))  // It adds a newline.
   } else {
     io.write_stdout(report.full_text(made, after))
   }

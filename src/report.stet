@@ -9,7 +9,12 @@ pub fn table_text(redirects: Table) -> Text {
   sorted_rules(redirects).map(((from, to)) => "{escaped(from)}\t{escaped(to)}\n").join("")
 }
 
-pub fn summary(plan: Plan) -> Text {
+// What the editors are told along with the table.
+pub fn table_remarks(plan: Plan, after: Pages) -> Text {
+  "{summary(plan)}\n" + hidden_section(plan, after)
+}
+
+fn summary(plan: Plan) -> Text {
   fates = plan.findings.fates.values()
   stayed = fates.count(fate => fate is :stayed)
   moved = fates.count(fate => fate is :moved(_))
@@ -25,7 +30,11 @@ pub fn full_text(plan: Plan, after: Pages) -> Text {
     + section("Redirects (the longest matching prefix wins)", rule_lines(plan.redirects))
     + section("Vanished", vanished_lines(plan, after))
     + section("Several possible successors", unsure_lines(plan, after))
-    + section("Redirected, though another page now has the address", hidden_lines(plan, after))
+    + hidden_section(plan, after)
+}
+
+fn hidden_section(plan: Plan, after: Pages) -> Text {
+  section("Redirected, though another page now has the address", hidden_lines(plan, after))
 }
 
 fn section(title: Str, lines: [Text]) -> Text {

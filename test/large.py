@@ -15,7 +15,7 @@ PER_FOLDER = int(sys.argv[1]) if len(sys.argv) > 1 else 100
 
 def run(*arguments):
     command = [os.environ["PROGRAM"], *arguments]
-    return subprocess.run(command, check=True, capture_output=True, text=True).stdout
+    return subprocess.run(command, check=True, capture_output=True, text=True)
 
 
 def on_disk(address):
@@ -70,7 +70,8 @@ move("/team3/", "/team2/")
 move("/swap/", "/team3/")
 move("/team4/topic0/page0.md", "/welcome.md")
 
-rules = dict(line.split("\t") for line in run("compare", "kb", "saved", "--table").splitlines())
+tabled = run("compare", "kb", "saved", "--table")
+rules = dict(line.split("\t") for line in tabled.stdout.splitlines())
 assert rules == {
     "/team0/": "/engineering/",
     "/team0/topic3/": "/archive/",
@@ -83,5 +84,12 @@ assert rules == {
 for address, home in homes.items():
     assert resolve(address) == home, address
 
-report = run("compare", "kb", "saved")
+report = run("compare", "kb", "saved").stdout
 assert report.split("Vanished:\n")[1].split("\n\n")[0].split() == deleted
+
+# The two teams that traded folders hide each other's pages.
+hidden = sorted(address for address in homes if address.startswith(("/team2/", "/team3/")))
+warning = "\nRedirected, though another page now has the address:\n"
+warning += "".join(f"  {address}\n" for address in hidden)
+assert report.endswith(warning)
+assert tabled.stderr == report.splitlines(keepends=True)[0] + warning
