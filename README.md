@@ -85,6 +85,8 @@ Proved, for any two lists of pages, about the plan in memory:
   address that another moved page left.
 - The lists that the report is written from have exactly the pages that vanished, and exactly the
   ambiguous ones, each with all of its possible successors and no others.
+- Whenever the table redirects an address that has a page now, it's in the list that the warning is
+  written from.
 
 Proved about files:
 - `compare` changes no file, and `survey` can only create the one that you name.

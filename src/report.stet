@@ -34,7 +34,8 @@ pub fn full_text(plan: Plan, after: Pages) -> Text {
 }
 
 fn hidden_section(plan: Plan, after: Pages) -> Text {
-  section("Redirected, though another page now has the address", hidden_lines(plan, after))
+  lines = hidden_pages(plan, after).map(address => escaped(address))
+  section("Redirected, though another page now has the address", lines)
 }
 
 fn section(title: Str, lines: [Text]) -> Text {
@@ -127,10 +128,21 @@ fn unsure_line(address: PageAddress, redirects: Table, after: Pages) -> Text {
   "{escaped(address)} (a folder's rule takes it to {escaped(destination)})"
 }
 
-fn hidden_lines(plan: Plan, after: Pages) -> List<Text> {
-  addresses_where(plan, fate => fate is :moved(_))
-    .filter(address => after.has(address))
-    .map(address => escaped(address))
+fn hidden_pages(plan: Plan, after: Pages) -> List<PageAddress> {
+  claim every address: PageAddress {
+    result.has(address)
+      == (after.has(address) and plan.findings.fates.get(address) is some(:moved(_)))
+  }
+
+  addresses_where(plan, fate => fate is :moved(_)).filter(address => after.has(address))
+}
+
+pub proof fn every_hidden_page_is_listed(before: Pages, after: Pages) {
+  claim every address, _ in after {
+    if plan.make_plan(before, after) returns made {
+      made.redirects.destination(address) == address or hidden_pages(made, after).has(address)
+    }
+  }
 }
 
 // Writes %XX, as a URL does, for whatever could break a line, a column, a link or a terminal.
