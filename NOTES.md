@@ -12,6 +12,11 @@ None.
 6. The knowledge base is never changed, and a saved survey is never overwritten.
 7. I get the same report and table, whether or not backups are lying around.
 8. Whenever the table redirects an address that has a page now, I'm told that address, with `--table` or without.
+9. A page that's traced by its file or its exact contents keeps its fate and its possible successors, whatever lines other pages have.
+10. A page is only found by its lines in one that keeps its text. Lines that surveyed pages shared are never evidence.
+11. Matching by lines never causes an address that has a page now to be redirected.
+12. A survey doesn't hold the pages' readable text, and an earlier survey still opens.
+13. Time and memory may grow with the amount of text, but not with the number of pairs of pages.
 
 ## Other rules
 - Every regular file and symbolic link is a page, hidden ones too, apart from backups, and anything named `.git`, `.hg` or `.svn` and what's inside it. Folders, pipes and devices aren't pages.
@@ -21,7 +26,8 @@ None.
 - A time of birth that's a whole second is ignored, as too coarse to tell two files apart.
 - With no time of birth, which a link never has, a page stayed put if its address has the same contents and modification time, wherever its file number is now.
 - Duplicates that were merged into one new page are all redirected to it.
-- A page that's found elsewhere, with a new file at its old address, has several possible successors, and isn't redirected.
+- A page that's found elsewhere, with a new file at its old address, has several possible successors, and isn't redirected. That's so even if another page was found in the new file by its lines (rule 9).
+- A page whose possible successors were found by its lines is a group by itself in the report, even if another page has the same ones.
 - A duplicate that was there all along is no successor, nor is a copy onto an address that had the same contents.
 - A bookmark follows its own file, even if a duplicate or any other surveyed page took its address.
 - A folder's rule may cover an unmatched page, if it leads nowhere or to a possible successor, both in one step and for a browser that follows up to 20 redirects.
