@@ -34,6 +34,17 @@ test "a survey records every page" with scenarios {
   })
 }
 
+test "a survey holds the pages' lines, but not their text" with scenarios {
+  with_site(() => {
+    text = "Salaries\nThe director earns plenty.\n"
+    write_file("kb/pay.md", text)
+    expect run_command("survey kb saved").exit_code == 0
+    saved = read_file_bytes("saved") else panic("nothing was saved")
+    expect survey.decode(saved)["/pay.md".bytes].lines.size == 2
+    expect not ["Salaries", "director", "plenty"].any(word => saved.contains(word))
+  })
+}
+
 test "a survey replaces nothing, and stays out of the knowledge base" with scenarios {
   with_site(() => {
     expect run_command("survey kb other/index.md")

@@ -1,4 +1,5 @@
 // What's recorded about a page, and the clues by which it's recognized later.
+import ./lines { Lines }
 import ./redirects { PageAddress }
 
 pub type Pages = Map<PageAddress, Page>
@@ -21,6 +22,7 @@ pub data Page {
   born: Int?,      // when the file was created, in nanoseconds since 1970, if the disk records that
   modified: i128,  // in nanoseconds too, and anyone may set it to any year
   contents: Contents,
+  lines: Lines = [],  // Earlier surveys have none.
 }
 
 // `device` is none for the disk that holds the top folder, since a reboot can renumber disks.

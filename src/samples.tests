@@ -1,5 +1,6 @@
 // Made-up pages for the tests.
 import sha256
+import ./lines { lines_of }
 import ./pages { FileNumber, Page, Pages }
 
 // A file that was born at a time of its own.
@@ -9,6 +10,7 @@ pub fn file(inode: Int, text: Str) -> Page {
     born: inode,
     modified: 0,
     contents: :hashed(sha256.sha256(text)),
+    lines: lines_of(text),
   }
 }
 

@@ -5,6 +5,7 @@ import io
 import sha256 { Sha256 }
 import system { FileTime }
 import unix { FileInfo, Metadata }
+import ./lines { Lines, lines_of }
 import ./pages { Contents, FileNumber, Page, Pages, has_no_backups, is_backup }
 
 const version_control_names: List<Text> = [".git", ".hg", ".svn"]
@@ -67,23 +68,33 @@ fn metadata_of(entry: WalkEntry) -> Metadata {
 fn read_file(entry: WalkEntry, top_device: Int) -> Page {
   file = file_trees.open_entry(entry) else fail file_trees.error_at(entry, :changed)
   file.fail_if_changed(() => {
-    var hash = Sha256.new()
-    file.read_with(chunk => hash.add(chunk))
+    var hash = Sha256.new(), text = List<u8>()
+    file.read_with(chunk => {
+      hash.add(chunk)
+      if text.size <= lines.most_bytes { text.extend(chunk) }  // Past that, it has no lines.
+    })
+
     contents: Contents = if hash.size() == 0 { :empty(entry.name) } else { :hashed(hash.digest()) }
-    page_of(file_details.metadata_of(file), top_device, birth_of(file), contents)
+    page_of(file_details.metadata_of(file), top_device, birth_of(file), contents, lines_of(text))
   })
 }
 
 // A link has an address that people bookmark, so it's a page. It's never followed.
 fn read_link(entry: WalkEntry, top_device: Int) -> Page {
-  page_of(metadata_of(entry), top_device, none, :link(file_trees.link_target_of(entry)))
+  page_of(metadata_of(entry), top_device, none, :link(file_trees.link_target_of(entry)), [])
 }
 
-fn page_of(metadata: Metadata, top_device: Int, born: Int?, take contents: Contents) -> Page {
+fn page_of(
+  metadata: Metadata,
+  top_device: Int,
+  born: Int?,
+  take contents: Contents,
+  take lines: Lines,
+) -> Page {
   device = if metadata.device == top_device { none } else { some(metadata.device) }
   number = FileNumber { device, inode: metadata.inode }
   modified = i128(metadata.modified.seconds) * 1_000_000_000 + metadata.modified.subsecond_nanos
-  Page { number, born, modified, contents }
+  Page { number, born, modified, contents, lines }
 }
 
 fn birth_of(file: io.File) -> Int? {

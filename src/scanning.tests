@@ -74,6 +74,19 @@ test "a large page is hashed to its last byte" {
   expect page_at("/a").contents == :hashed(sha256.sha256(text))
 }
 
+test "a file has lines up to 1,048,576 bytes, and a link has none" {
+  file_details.make_symlink("a", "kb/link")
+  expect page_at("/a").lines == lines_of("text")
+  expect page_at("/link").lines == []
+
+  // The long line spans several reads.
+  long = "x".repeat(1_048_576 - 6)
+  Fs.write_file("kb/a", "a\n{long}\nend")
+  expect page_at("/a").lines == [lines_of("a")[0], lines_of(long)[0], lines_of("end")[0]].sorted()
+  Fs.write_file("kb/a", "a\n{long}\nend" + "\n".repeat(each(1, 1_000_000)))
+  expect page_at("/a").lines == []
+}
+
 test "a page's number and modification time are the disk's" {
   Fs.time = 1_700_000_000_123_456_789
   Fs.files["kb/new"] = [1]

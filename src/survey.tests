@@ -30,7 +30,7 @@ fn refusal(saved: [u8]) -> Unreadable? {
 const first_survey: [u8] = embed "golden/first.survey"
 
 // A survey can't be taken again once the pages have moved, so later versions have to read this one.
-test "a survey from the first version is still read" {
+test "a survey from the first version is still read, and has no lines" {
   var pages = tree([("/a", file(1, "a")), ("/b/c", undated(2, "c"))])
   pages["/empty".bytes] = Page { ..file(3, ""), modified: -1, contents: :empty("empty".bytes) }
   pages["/link".bytes] = Page {
@@ -39,5 +39,6 @@ test "a survey from the first version is still read" {
     contents: :link("a".bytes),
   }
 
+  for _, edit page in pages { page.lines = [] }
   expect decode(first_survey) == pages
 }
