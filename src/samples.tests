@@ -14,6 +14,11 @@ pub fn file(inode: Int, text: Str) -> Page {
   }
 }
 
+// A file with a line for each letter.
+pub fn lettered(inode: Int, letters: Str) -> Page {
+  file(inode, letters.char_list().map(letter => "{letter}\n").join(""))
+}
+
 // A later file that was given a deleted one's number.
 pub fn reusing(inode: Int, text: Str) -> Page { Page { ..file(inode, text), born: inode + 1000 } }
 
