@@ -1,6 +1,7 @@
-// Finds where each surveyed page went, by its identity on disk and then by its contents.
+// Finds where each surveyed page went, by its identity on disk, its contents and then its lines.
 part proofs/matching
 
+import ./keepers { Keepers, Share, find_keepers }
 import ./pages { Clue, Page, Pages, Version }
 import ./redirects { PageAddress }
 import ./successors {
@@ -20,7 +21,11 @@ pub type Candidates = Map<Clue, Set<PageAddress>>
 // The files as they were in the survey.
 type Surveyed = Set<Version>
 
-pub data Findings { fates: Map<PageAddress, Fate>, candidates: Candidates }
+pub data Findings {
+  fates: Map<PageAddress, Fate>,
+  candidates: Candidates,
+  edited: Map<PageAddress, Share> = Map(),  // the moves that rest on a page's lines alone
+}
 
 // Whether there's more to connect two pages than a file number. It's for claims, so it doesn't go
 // through the clues that the code uses.
@@ -72,6 +77,43 @@ pub spec fn are_genuine(candidates: Candidates, after: Pages) -> Bool {
 }
 
 pub fn find_pages(before: Pages, after: Pages) -> Findings {
+  // Tracing is finished first, so that no page's lines can change the fate of one that's traced.
+  var findings = trace_pages(before, after)
+  untraced = Set.of(
+    before.keys()
+      .filter(address => is_untraced(findings.fates[address], before[address], after.get(address)))
+  )
+  for address, keepers in find_keepers(untraced, before, after) {
+    findings.settle_by_lines(address, keepers, after)
+  }
+
+  findings
+}
+
+// A page with no trace is said to have stayed if a new file has its address.
+fn is_untraced(fate: Fate, was: Page, occupant: read Page?) -> Bool {
+  match fate {
+    :stayed => occupant?.identity() != was.identity() and occupant?.contents != was.contents
+    :vanished => true
+    :moved(_) | :unsure(_) => false
+  }
+}
+
+fn Findings.settle_by_lines(edit self, address: PageAddress, keepers: Keepers, after: Pages) {
+  if keepers.has(address) {
+    @fates[address] = :stayed
+  } else if keepers.size == 1 and not after.has(address) {
+    to = keepers.keys()[0]
+    @fates[address] = :moved(to)
+    @edited[address] = keepers[to]
+  } else {
+    @fates[address] = :unsure(:own_lines(address))
+    @candidates[:own_lines(address)] = Set.of(keepers.keys())
+  }
+}
+
+// Goes by identity and exact contents alone.
+fn trace_pages(before: Pages, after: Pages) -> Findings {
   claim are_genuine(result.candidates, after)
   claim every address, _ in result.fates { before.has(address) }
   claim every address, was in before {

@@ -1,5 +1,5 @@
 import ./pages { FileNumber }
-import ./samples { empty, file, reusing, tree, undated }
+import ./samples { empty, file, lettered, reusing, tree, undated }
 
 // Returns each surveyed page's fate, in order.
 fn fates(before: [(Str, Page)], after: [(Str, Page)]) -> Text {
@@ -110,4 +110,50 @@ test "an empty page that's renamed is still a surveyed duplicate" {
   before = [("/x", empty(1, "x")), ("/y", empty(2, "y"))]
   expect fates(before, [("/x", empty(2, "x")), ("/z", file(1, "written"))]) == "to /z, to /x"
   expect fates(before, [("/a/x", empty(2, "x"))]) == "vanished, to /a/x"
+}
+
+test "a page moved to the one page that keeps its text, even one that stayed put" {
+  before = [("/a", lettered(1, "abcd")), ("/b", lettered(2, "xyz"))]
+  expect fates(before, [("/c", lettered(3, "abce"))]) == "to /c, vanished"
+  expect fates(before, [("/c", lettered(3, "abcxyz"))]) == "to /c, to /c"
+  expect fates(before, [("/b", lettered(each(2, 3), "abcxyz"))]) == "to /b, stayed"
+}
+
+test "a page stayed if its address keeps its text, whatever else does" {
+  before = [("/a", lettered(1, "abcd")), ("/b", lettered(2, "xyz"))]
+  expect fates(before, [("/a", lettered(3, "abc")), ("/c", lettered(4, "abcde"))])
+    == "stayed, vanished"
+  expect fates(before, [("/a", lettered(2, "abcxyz"))]) == "stayed, to /a"
+}
+
+test "a page is ambiguous if several keep its text, or if any page has its address" {
+  before = [("/a", lettered(1, "abcd")), ("/b", lettered(2, "xyz"))]
+  keeper = ("/c", lettered(3, "abcde"))
+  expect fates(before, [keeper, ("/d", lettered(4, "abc"))]) == "maybe /c /d, vanished"
+  expect fates(before, [keeper, ("/a", lettered(4, "ab"))]) == "maybe /c, vanished"
+  expect fates(before, [keeper, ("/a", lettered(2, "xyz"))]) == "maybe /c, to /a"
+}
+
+test "a page that's traced isn't looked for by its lines" {
+  before = [("/a", lettered(1, "abc"))]
+  keeper = ("/keeper", lettered(9, "abcd"))
+  expect fates(before, [keeper, ("/a", lettered(1, "xyz"))]) == "stayed"
+  expect fates(before, [keeper, ("/a", lettered(2, "abc"))]) == "stayed"
+  expect fates(before, [keeper, ("/b", lettered(1, "xyz"))]) == "to /b"
+  expect fates(before, [keeper, ("/b", lettered(2, "abc"))]) == "to /b"
+  expect fates(before, [keeper, ("/b", lettered(2, "abc")), ("/c", lettered(3, "abc"))])
+    == "maybe /b /c"
+}
+
+test "a traced page stays ambiguous though another's lines lead to its address" {
+  before = [("/next", lettered(1, "abc")), ("/now", lettered(2, "xyz"))]
+  after = [("/now", lettered(3, "abcd")), ("/old", lettered(2, "xyz"))]
+  expect fates(before, after) == "to /now, maybe /old"
+}
+
+test "a page from a survey with no lines isn't found by them" {
+  before = [("/a", Page { ..lettered(1, "abc"), lines: [] })]
+  keeper = ("/b", lettered(2, "abcd"))
+  expect fates(before, [keeper]) == "vanished"
+  expect fates(before, [keeper, ("/a", lettered(3, "new"))]) == "stayed"
 }

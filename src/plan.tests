@@ -1,5 +1,5 @@
 import ./reshuffles { Births, Folder, Name, Place, Reshuffle, Site }
-import ./samples { empty, file, reusing, tree }
+import ./samples { empty, file, lettered, reusing, tree }
 
 // The rules for when four pages have moved from /a/ to /b/, along with these other changes.
 fn rules_beside_a_move(before: [(Str, Page)], after: [(Str, Page)]) -> List<Text> {
@@ -32,6 +32,14 @@ test "one rule holds back a whole folder of deleted pages" {
 test "a folder's rule may take a page to one of its possible successors" {
   after = [("/b/x", file(2, "x")), ("/c/x", file(3, "x"))]
   expect rules_beside_a_move([("/a/x", file(1, "x"))], after) == ["/a/ > /b/"]
+}
+
+test "a folder's rule may take an edited page to one that keeps its text, and to no other" {
+  before = [("/a/x", lettered(1, "abc"))]
+  keepers = [("/c/x", lettered(2, "abcd")), ("/d/x", lettered(3, "abce"))]
+  expect rules_beside_a_move(before, keepers[..] + [("/b/x", lettered(4, "abcf"))]) == ["/a/ > /b/"]
+  expect rules_beside_a_move(before, keepers[..] + [("/b/x", lettered(4, "abf"))])
+    == ["/a/ > /b/", "/a/x > /a/x"]
 }
 
 test "a new page in the old folder isn't hidden" {
