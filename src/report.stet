@@ -31,6 +31,7 @@ pub fn full_text(plan: Plan, after: Pages) -> Text {
     + section("Vanished", vanished_lines(plan, after))
     + section("Several possible successors", unsure_lines(plan, after))
     + hidden_section(plan, after)
+    + section("Moved and edited", edited_lines(plan.findings))
 }
 
 fn hidden_section(plan: Plan, after: Pages) -> Text {
@@ -143,6 +144,14 @@ pub proof fn every_hidden_page_is_listed(before: Pages, after: Pages) {
       made.redirects.destination(address) == address or hidden_pages(made, after).has(address)
     }
   }
+}
+
+fn edited_lines(findings: Findings) -> List<Text> {
+  findings.edited.keys().sorted().map(address => {
+    :moved(to) = findings.fates[address] else panic("only a page that moved is listed as edited")
+    share = findings.edited[address]
+    "{escaped(address)} -> {escaped(to)} ({share.kept} of {share.own} lines)"
+  })
 }
 
 // Writes %XX, as a URL does, for whatever could break a line, a column, a link or a terminal.

@@ -1,6 +1,6 @@
 import ./printouts { lines_under, read_address, read_rules }
 import ./reshuffles { Reshuffle }
-import ./samples { file, tree }
+import ./samples { file, lettered, tree }
 
 fn report_on(before: Pages, after: Pages) -> Text {
   full_text(plan.make_plan(before, after), after)
@@ -55,6 +55,61 @@ test "the report lists every page that needs an editor" {
 
     Redirected, though another page now has the address:
       /final
+
+    """
+}
+
+test "a page that's ambiguous by its lines is a group by itself, and edited pages come last" {
+  long = List.filled_by(1200, number => "Line {number}\n")
+  before = tree([
+    ("/z long", file(1, long.join(""))),
+    ("/short", lettered(2, "abc")),
+    ("/3", lettered(3, "def")),
+    ("/2", file(4, "stub")),
+    ("/4", file(5, "stub")),
+    ("/1", lettered(6, "ghi")),
+    ("/draft", file(7, "draft")),
+    ("/final", file(8, "final")),
+  ])
+  after = tree([
+    ("/a long", file(11, long[..1000].join(""))),
+    ("/terse", lettered(12, "abcx")),
+    ("/both2", lettered(13, "defghi")),
+    ("/both1", lettered(14, "defghix")),
+    ("/stub1", file(15, "stub")),
+    ("/stub2", file(16, "stub")),
+    ("/final", file(7, "draft")),
+    ("/archive", file(8, "final")),
+  ])
+  remarks = table_remarks(plan.make_plan(before, after), after)
+  expect remarks.lines().last() == "  /final" and not remarks.contains("edited")
+  expect report_on(before, after) == """
+    8 pages surveyed: 0 stayed put, 4 moved, 0 vanished, 4 with several possible successors.
+
+    Redirects (the longest matching prefix wins):
+      /draft -> /final
+      /final -> /archive
+      /short -> /terse
+      /z%20long -> /a%20long
+
+    Several possible successors:
+      /1
+        may be /both1
+        may be /both2
+      /2
+      /4
+        may be /stub1
+        may be /stub2
+      /3
+        may be /both1
+        may be /both2
+
+    Redirected, though another page now has the address:
+      /final
+
+    Moved and edited:
+      /short -> /terse (3 of 3 lines)
+      /z%20long -> /a%20long (1000 of 1200 lines)
 
     """
 }
