@@ -121,6 +121,26 @@ Vanished:
   /docs/d.md
 END
 
+# With three lines of its own left, a page is found, whether or not sed leaves a backup.
+for suffix in "" .bak; do
+  begin links-mended$suffix
+  mkdir docs
+  for page in docs/a docs/b index; do
+    printf '%s\n' "$page 1" "$page 2" "$page 3" "$page links to /docs/" Footer > $page.md
+  done
+  survey
+  mv docs guides
+  sed -i$suffix s,/docs/,/guides/, guides/*.md index.md
+  expect_report <<END
+Redirects (the longest matching prefix wins):
+  /docs/ -> /guides/
+
+Moved and edited:
+  /docs/a.md -> /guides/a.md (3 of 4 lines)
+  /docs/b.md -> /guides/b.md (3 of 4 lines)
+END
+done
+
 # Nothing of a file or a folder can change without its change time doing so.
 snapshot() { find . -printf '%p %y %i %m %s %T@ %C@\n' | sort; }
 
