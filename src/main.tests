@@ -432,3 +432,36 @@ test "the table covers pages that were found by their lines, and doesn't list th
       == CommandResult { stdout: "/hr/\t/people/\n/hr/index.md\t/hr/index.md\n", stderr }
   })
 }
+
+// A version that didn't record lines saved this, of the pages in the test's before/.
+const survey_without_lines: [u8] = embed "golden/no-lines.survey"
+
+test "an earlier survey gives the answers that it always did" with scenarios {
+  files: List<(Str, [u8])> = [
+    ("before/docs/a.md", "A 1\nA 2\nA 3\nSee /docs/\n"),
+    ("before/docs/b.md", "B 1\nB 2\nB 3\n"),
+    ("before/home.md", "Home 1\nHome 2\nHome 3\n"),
+    ("after/guides/a.md", "A 1\nA 2\nA 3\nSee /guides/\n"),
+    ("after/guides/b.md", "B 1\nB 2\nB 3\n"),
+    ("after/home.md", "Welcome\n"),
+    ("after/about.md", "Home 1\nHome 2\nHome 3\nHome 4\n"),
+    ("earlier", survey_without_lines),
+  ]
+  scenarios.run(main, autostart: false, files: files, () => {
+    stdout = """
+      3 pages surveyed: 1 stayed put, 1 moved, 1 vanished, 0 with several possible successors.
+
+      Redirects (the longest matching prefix wins):
+        /docs/b.md -> /guides/b.md
+
+      Vanished:
+        /docs/a.md
+
+      """
+    expect run_command("compare after earlier") == CommandResult { stdout }
+
+    expect run_command("survey before saved").exit_code == 0
+    expect run_command("compare after saved").stdout.lines()[0]
+      == "3 pages surveyed: 0 stayed put, 2 moved, 0 vanished, 1 with several possible successors."
+  })
+}
