@@ -1,3 +1,4 @@
+import ./keepers { Share }
 import ./reshuffles { Births, Folder, Name, Place, Reshuffle, Site }
 import ./samples { empty, file, lettered, reusing, tree }
 
@@ -157,20 +158,52 @@ fn is_new_at(address: PageAddress, before: Site, after: Site) -> Bool {
     )
 }
 
-test "pages are found among copies, duplicates, hard links and files with no birth" (
+// The lines of each page, as text.
+type Texts = Map<PageAddress, Set<Text>>
+
+fn texts_of(site: Site) -> Texts {
+  Map.of_pairs(site.ids.map((address, id) => {
+    lines = site.texts[id].lines().map(line => copy line.trim())
+    (address, Set.of(lines.filter(line => line != "")))
+  }))
+}
+
+fn own_lines(address: PageAddress, before: Texts) -> Set<Text> {
+  before[address].filter(line => before.count((_, lines) => lines.has(line)) == 1)
+}
+
+fn pages_keeping(own: Set<Text>, after: Texts) -> List<PageAddress> {
+  after.keys().sorted().filter(to => {
+    kept = own.intersection(after[to]).size
+    kept >= 3 and kept > own.size - kept
+  })
+}
+
+test "pages are found among copies, duplicates, hard links, edits and files with no birth" (
   reshuffle: Reshuffle,
 ) {
   (before, after) = reshuffle.play()
   plan = make_plan(before.pages(), after.pages())
+  (old_texts, new_texts) = (texts_of(before), texts_of(after))
+  var edited = Map<PageAddress, Share>()
   for address, id in before.ids {
     fate = plan.findings.fates[address]
     destination = plan.redirects.resolve(address)
     homes = really_went_to(id, before, after)
     is_new = is_new_at(address, before, after)
-    if has_stayed(address, before, after) or (is_new and homes.is_empty()) {
+    own = own_lines(address, old_texts)
+    is_untraced = homes.is_empty() and not has_stayed(address, before, after)
+    keepers = if is_untraced { pages_keeping(own, new_texts) } else { [] }
+    if has_stayed(address, before, after) or keepers.has(address) {
       expect fate == :stayed
+    } else if keepers.size == 1 and not after.ids.has(address) {
+      expect fate == :moved(keepers[0])
+      expect destination == keepers[0]
+      edited[address] = Share { kept: own.intersection(new_texts[keepers[0]]).size, own: own.size }
+    } else if not keepers.is_empty() {
+      expect fate is :unsure(clue) and plan.findings.candidates[clue].keys().sorted() == keepers
     } else if homes.is_empty() {
-      expect fate == :vanished
+      expect fate == if is_new { :stayed } else { :vanished }
     } else if homes.size == 1 and not is_new {
       expect fate == :moved(homes[0])
       expect destination == homes[0]
@@ -178,14 +211,40 @@ test "pages are found among copies, duplicates, hard links and files with no bir
       expect fate is :unsure(clue) and plan.findings.candidates[clue].keys().sorted() == homes
     }
 
-    // Whatever the fate, a reader who's redirected to a page gets the same file or the same words.
+    // Whatever the fate, a reader who's redirected to a page gets the same file or the same words,
+    // or else most of them, if nothing better was left.
     if destination != address and after.ids.get(destination) is some(now) {
-      expect now == id or after.files[now].contents == before.files[id].contents
+      expect now == id
+        or after.files[now].contents == before.files[id].contents
+        or keepers.has(destination)
     }
 
     if after.ids.get(address) == id and is_traceable(id, before, after) {
       expect destination == address
     }
+  }
+
+  expect plan.findings.edited == edited
+}
+
+test "lines change no traced page's fate, and get no live page redirected" (reshuffle: Reshuffle) {
+  (before, after) = reshuffle.play()
+  var unlined = before.pages()
+  for _, edit page in unlined { page.lines = [] }
+  plain = make_plan(unlined, after.pages())
+  plan = make_plan(before.pages(), after.pages())
+  for address, id in before.ids {
+    if has_stayed(address, before, after) or not really_went_to(id, before, after).is_empty() {
+      fate = plan.findings.fates[address]
+      expect fate == plain.findings.fates[address]
+      if fate is :unsure(clue) {
+        expect plan.findings.candidates[clue] == plain.findings.candidates[clue]
+      }
+    }
+  }
+
+  for address, _ in after.ids {
+    expect plan.redirects.resolve(address) == plain.redirects.resolve(address)
   }
 }
 
@@ -244,7 +303,7 @@ test "a folder that moved whole takes one rule" (reshuffle: Reshuffle, folder: F
   var after = Pages()
   for address, page in before {
     if address.strip_prefix(folder.path) is some(rest) {
-      duplicate = Page { ..file(200 + after.size, ""), contents: page.contents }
+      duplicate = Page { ..file(200 + after.size, ""), contents: page.contents, lines: page.lines }
       after[concat(["/new/", rest])] = if is_copied { duplicate } else { page }
     } else {
       after[address] = page

@@ -179,6 +179,16 @@ test "the whole plan can be read back from the report and the table" (reshuffle:
   expect read_successors(lines_under("Several", report)) == unsure.sorted()
   expect lines_under("Redirected,", report).map(line => read_address(line)) == hidden.sorted()
 
+  edited = lines_under("Moved and edited", report)
+  expect edited.map(line => read_address(line)) == made.findings.edited.keys().sorted()
+  for line in edited {
+    [from, "->", to, kept, "of", own, "lines)"] =
+      line.words().list() else panic("{line} is garbled")
+    share = made.findings.edited[read_address(from)]
+    expect made.findings.fates[read_address(from)] == :moved(read_address(to))
+    expect kept == "({share.kept}" and own == "{share.own}"
+  }
+
   rules = made.redirects.rules.map((from, to) => (from, to)).sorted()
   expect read_rules(lines_under("Redirects", report)) == rules
   expect read_rules(table_text(made.redirects).lines().map(line => copy line)) == rules

@@ -26,6 +26,9 @@ pub fn Place.address(self) -> PageAddress { "{@folder.path}{@name.text}".bytes }
 // Boilerplate is the same wherever it's written.
 pub type Wording = original | boilerplate
 
+// How many lines an edit takes out, in return for the one that it adds.
+pub type Cut = Int where 0 <= it <= 3
+
 pub type Step =
   | move_folder(Folder, Folder)
   | copy_folder(Folder, Folder, removes_old: Bool)
@@ -34,6 +37,9 @@ pub type Step =
   | hard_link(Place, Place)
   | edit_in_place(Place, Wording)
   | save_new_file(Place, Wording)
+  | move_and_mend(Folder, Folder, Cut)
+  | rework(Place, Place, Cut, removes_old: Bool)
+  | merge(Place, into: Place, is_in_place: Bool)
   | touch(Place)
   | delete(Place)
 
@@ -47,10 +53,11 @@ pub data Reshuffle { births: Births, earlier: Steps, later: Steps }
 // Copying a folder can double the site, so that stops here.
 const most_pages_to_double = 30
 
-// A file's id is its place in `files`, and is never reused, though its number is.
+// A file's id is its place in `files` and `texts`, and is never reused, though its number is.
 pub data Site {
   births: Births,
   files: List<Page> = [],
+  texts: List<Text> = [],
   ids: Map<PageAddress, Int> = Map(),
   clock: Int = 0,
 }
@@ -84,9 +91,11 @@ pub fn Site.write_to_disk(self) {
   disk.make_folders("files")
   for folder in Folder.all { disk.make_folders("kb{folder.path.trim_suffix("/")}") }
   for address, id in @ids {
-    :hashed(text) = @files[id].contents else panic("a site has no links or empty files")
     file = disk.open_to_write("files/{id}")
-    if disk.read("files/{id}") != text { file.write_at(0, text) }
+    if disk.read_text("files/{id}") != @texts[id] {
+      file.resize(0)
+      file.add(@texts[id])
+    }
 
     path = "kb{address.utf8_lossy()}"
     disk.make_folders(path.cut_last('/').0)
@@ -107,31 +116,59 @@ fn Site.take_step(edit self, step: Step) {
       originals = @ids.filter((address, _) => address.starts_with(from.path))
       if removes_old { @ids.retain((address, _) => not originals.has(address)) }
       for address, id in originals {
-        @create(concat([to.path, address[from.path.size..]]), @files[id])
+        @create(concat([to.path, address[from.path.size..]]), @texts[id])
       }
     }
     :rename(from, to) => if @ids.swap_remove(from.address()) is some(id) { @ids[to.address()] = id }
     :copy_page(from, to) => if @ids.get(from.address()) is some(id) {
-      @create(to.address(), @files[id])
+      @create(to.address(), @texts[id])
     }
     :hard_link(from, to) => if @ids.get(from.address()) is some(id) { @ids[to.address()] = id }
     :edit_in_place(place, wording) => if @ids.get(place.address()) is some(id) {
-      @files[id].contents = @written(wording).contents
-      @files[id].modified = @clock
+      @overwrite(id, @written(wording))
     }
     :save_new_file(place, wording) => @create(place.address(), @written(wording))
+    :move_and_mend(from, to, cut) => {
+      @take_step(:move_folder(from, to))
+      for address, id in @ids.filter((address, _) => address.starts_with(to.path)) {
+        @create(address, @revised(id, cut))
+      }
+    }
+    :rework(from, to, cut, removes_old) => if @ids.get(from.address()) is some(id) {
+      if removes_old { _ = @ids.swap_remove(from.address()) }
+      @create(to.address(), @revised(id, cut))
+    }
+    :merge(from, into, is_in_place) => {
+      id = @ids.swap_remove(from.address()) else return
+      host = @ids.get(into.address()) else return
+      text = @texts[host] + @texts[id]
+      if is_in_place { @overwrite(host, text) } else { @create(into.address(), text) }
+    }
     :touch(place) => if @ids.get(place.address()) is some(id) { @files[id].modified = @clock }
     :delete(place) => _ = @ids.swap_remove(place.address())
   }
 }
 
-fn Site.written(self, wording: Wording) -> Page {
-  text = if wording is :original { "written at {@clock}" } else { "boilerplate" }
-  Page { ..samples.file(0, text), modified: @clock }
+// An original page has from two to eight lines of its own.
+fn Site.written(self, wording: Wording) -> Text {
+  if wording is :boilerplate { return "To\nbe\nwritten\n" }
+  List.filled_by(2 + @clock % 7, line => "Line {line} of {@clock}\n").join("") + "\nFooter\n"
+}
+
+// The editor's tool changes the line endings too.
+fn Site.revised(self, id: Int, cut: Cut) -> Text {
+  lines = @texts[id].lines()
+  lines[min(cut, lines.size)..].join("\r\n") + "\r\nRevised at {@clock}\r\n"
+}
+
+fn Site.overwrite(edit self, id: Int, text: Str) {
+  was = @files[id]
+  @files[id] = Page { ..samples.file(was.number.inode, text), born: was.born, modified: @clock }
+  @texts[id] = text
 }
 
 // Like ext4, it gives a new file the lowest number that's free.
-fn Site.create(edit self, address: PageAddress, like: Page) {
+fn Site.create(edit self, address: PageAddress, text: Str) {
   _ = @ids.swap_remove(address)
   var inode = 1
   while @ids.any((_, id) => @files[id].number.inode == inode) { inode += 1 }
@@ -140,9 +177,10 @@ fn Site.create(edit self, address: PageAddress, like: Page) {
   has_birth = @births is :every_file or (@births is :even_numbers and inode % 2 == 0)
   @ids[address] = @files.size
   @files.push(Page {
-    ..samples.file(inode, ""),
+    ..samples.file(inode, text),
     born: if has_birth { @clock } else { none },
     modified: @clock,
-    contents: like.contents,
   })
+
+  @texts.push(text)
 }
