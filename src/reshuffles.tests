@@ -38,6 +38,7 @@ pub type Step =
   | edit_in_place(Place, Wording)
   | save_new_file(Place, Wording)
   | move_and_mend(Folder, Folder, Cut)
+  | fork_and_mend(Folder, Folder, Folder, Cut)
   | rework(Place, Place, Cut, removes_old: Bool)
   | merge(Place, into: Place, is_in_place: Bool)
   | touch(Place)
@@ -130,9 +131,12 @@ fn Site.take_step(edit self, step: Step) {
     :save_new_file(place, wording) => @create(place.address(), @written(wording))
     :move_and_mend(from, to, cut) => {
       @take_step(:move_folder(from, to))
-      for address, id in @ids.filter((address, _) => address.starts_with(to.path)) {
-        @create(address, @revised(id, cut))
-      }
+      @mend(to, cut)
+    }
+    :fork_and_mend(from, first, second, cut) => {
+      @take_step(:copy_folder(from, first, false))
+      @take_step(:move_and_mend(from, second, cut))
+      @mend(first, 0)
     }
     :rework(from, to, cut, removes_old) => if @ids.get(from.address()) is some(id) {
       if removes_old { _ = @ids.swap_remove(from.address()) }
@@ -159,6 +163,12 @@ fn Site.written(self, wording: Wording) -> Text {
 fn Site.revised(self, id: Int, cut: Cut) -> Text {
   lines = @texts[id].lines()
   lines[min(cut, lines.size)..].join("\r\n") + "\r\nRevised at {@clock}\r\n"
+}
+
+fn Site.mend(edit self, folder: Folder, cut: Cut) {
+  for address, id in @ids.filter((address, _) => address.starts_with(folder.path)) {
+    @create(address, @revised(id, cut))
+  }
 }
 
 fn Site.overwrite(edit self, id: Int, text: Str) {
