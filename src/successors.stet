@@ -2,6 +2,7 @@
 //
 // This is only for claims. It compares pages field by field, and mustn't use the clues or the
 // indexes that the code does, or one slip would change both.
+import ./lines { Line }
 import ./pages { Page, Pages }
 import ./redirects { PageAddress }
 
@@ -77,4 +78,23 @@ pub spec fn has_newcomer(address: PageAddress, before: Pages, after: Pages) -> B
       and (is_still_at(from, was, before, after)
         or not is_only_successor(address, was, before, after))
   }
+}
+
+// The page that was surveyed at this address had the line, and no other did.
+pub spec fn is_own_line(line: Line, address: [u8], before: Pages) -> Bool {
+  before.get(address) is some(was)
+    and was.lines.has(line)
+    and every other, page in before { other == address or not page.lines.has(line) }
+}
+
+// How many of that page's own lines are in `page`. The type of a page's lines rules out repeats.
+pub spec fn own_lines_in(page: Page, address: [u8], before: Pages) -> Int {
+  page.lines.count(line => is_own_line(line, address, before))
+}
+
+pub spec fn keeps_text(to: PageAddress, address: PageAddress, before: Pages, after: Pages) -> Bool {
+  was = before.get(address) else return false
+  now = after.get(to) else return false
+  kept = own_lines_in(now, address, before)
+  kept >= 3 and 2 * kept > own_lines_in(was, address, before)
 }
