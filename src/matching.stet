@@ -1,12 +1,13 @@
 // Finds where each surveyed page went, by its identity on disk, its contents and then its lines.
 part proofs/matching
 
-import ./keepers { Keepers, Share, find_keepers }
+import ./keepers { Keepers, Share, are_keepers, find_keepers, is_share }
 import ./pages { Clue, Page, Pages, Version }
 import ./redirects { PageAddress }
 import ./successors {
-  has_newcomer, has_successor, is_copied_to, is_only_successor, is_renamed, is_renamed_to,
-  is_same_file, is_still_at, is_unedited, is_successor,
+  goes_by_lines, is_traced, keeps_text, has_newcomer, has_successor, is_copied_to,
+  is_only_successor, is_renamed, is_renamed_to, is_same_file, is_still_at, is_unedited,
+  is_successor,
 }
 
 pub type Fate =
@@ -53,6 +54,41 @@ pub spec fn is_right(
   after: Pages,
   candidates: Candidates,
 ) -> Bool {
+  if goes_by_lines(address, was, before, after) {
+    is_right_by_lines(fate, address, before, after, candidates)
+  } else {
+    is_right_by_tracing(fate, address, was, before, after, candidates)
+  }
+}
+
+pub spec fn is_right_by_lines(
+  fate: Fate,
+  address: PageAddress,
+  before: Pages,
+  after: Pages,
+  candidates: Candidates,
+) -> Bool {
+  if keeps_text(address, address, before, after) { return fate is :stayed }
+
+  match fate {
+    :stayed | :vanished => false
+    :moved(to) => not after.has(address)
+      and every other: PageAddress { keeps_text(other, address, before, after) == (other == to) }
+    :unsure(clue) => candidates.get(clue) is some(group)
+      and group.size >= (if after.has(address) { 1 } else { 2 })
+      and every to: PageAddress { group.has(to) == keeps_text(to, address, before, after) }
+  }
+}
+
+// This doesn't look at any page's lines.
+pub spec fn is_right_by_tracing(
+  fate: Fate,
+  address: PageAddress,
+  was: Page,
+  before: Pages,
+  after: Pages,
+  candidates: Candidates,
+) -> Bool {
   if is_still_at(address, was, before, after) { return fate is :stayed }
 
   may_be_rewritten = has_newcomer(address, before, after)
@@ -76,18 +112,102 @@ pub spec fn are_genuine(candidates: Candidates, after: Pages) -> Bool {
   }
 }
 
+// The edited pages are just those that moved by their lines, each with the right counts.
+pub spec fn are_edited(findings: Findings, before: Pages, after: Pages) -> Bool {
+  (every address, share in findings.edited {
+    findings.fates.get(address) is some(:moved(to)) and is_share(share, to, address, before, after)
+  })
+    and every address, was in before {
+      findings.edited.has(address)
+        == (findings.fates.get(address) is some(:moved(_))
+          and goes_by_lines(address, was, before, after))
+    }
+}
+
 pub fn find_pages(before: Pages, after: Pages) -> Findings {
+  claim every address, _ in result.fates { before.has(address) }
+  claim every address, was in before {
+    result.fates.get(address) is some(fate)
+      and (is_justified(fate, address, was, after) or goes_by_lines(address, was, before, after))
+  }
+
+  claim every address, was in before {
+    result.fates.get(address) is some(fate)
+      and is_right(fate, address, was, before, after, result.candidates)
+  }
+
+  claim are_edited(result, before, after)
+
   // Tracing is finished first, so that no page's lines can change the fate of one that's traced.
   var findings = trace_pages(before, after)
-  untraced = Set.of(
-    before.keys()
-      .filter(address => is_untraced(findings.fates[address], before[address], after.get(address)))
-  )
-  for address, keepers in find_keepers(untraced, before, after) {
+  found = find_keepers(untraced_pages(findings, before, after), before, after)
+  prove every address, was in before {
+    found.has(address) == goes_by_lines(address, was, before, after)
+  }
+
+  spec traced = findings
+  for address, keepers in found {
+    invariant keeps_candidates(findings, traced)
+    invariant every other: PageAddress {
+      if found.has(other) and not _rest.has(other) {
+        is_settled(other, findings, before, after)
+      } else {
+        is_left_alone(other, findings, traced)
+      }
+    }
+
+    spec earlier = findings
     findings.settle_by_lines(address, keepers, after)
+    proof settled_rightly(address, keepers, findings, before, after)
+    prove every other: PageAddress {
+      if other != address and is_settled(other, earlier, before, after) {
+        is_settled(other, findings, before, after)
+      }
+    }
+  }
+
+  prove every address, was in before {
+    findings.fates.get(address) is some(fate)
+      and is_right(fate, address, was, before, after, findings.candidates)
+  } by {
+    if not found.has(address) { still_right(address, was, findings, traced, before, after) }
   }
 
   findings
+}
+
+fn untraced_pages(findings: Findings, before: Pages, after: Pages) -> Set<PageAddress> {
+  proved require every address, was in before {
+    findings.fates.get(address) is some(fate)
+      and is_right_by_tracing(fate, address, was, before, after, findings.candidates)
+  }
+
+  claim every address: PageAddress {
+    result.has(address)
+      == (before.get(address) is some(was) and not is_traced(address, was, before, after))
+  }
+
+  var untraced = Set<PageAddress>()
+  for address, was in before {
+    invariant every other: PageAddress {
+      untraced.has(other)
+        == (not _rest.has(other)
+          and before.get(other) is some(page)
+          and not is_traced(other, page, before, after))
+    }
+
+    proof untraced_is_right(
+      findings.fates[address],
+      address,
+      was,
+      before,
+      after,
+      findings.candidates,
+    )
+    if is_untraced(findings.fates[address], was, after.get(address)) { untraced.add(address) }
+  }
+
+  untraced
 }
 
 // A page with no trace is said to have stayed if a new file has its address.
@@ -100,6 +220,11 @@ fn is_untraced(fate: Fate, was: Page, occupant: read Page?) -> Bool {
 }
 
 fn Findings.settle_by_lines(edit self, address: PageAddress, keepers: Keepers, after: Pages) {
+  proved require not @edited.has(address)
+  claim follows_keepers(address, keepers, self, after)
+  claim every other: PageAddress { other == address or is_left_alone(other, self, old self) }
+  claim keeps_candidates(self, old self)
+
   if keepers.has(address) {
     @fates[address] = :stayed
   } else if keepers.size == 1 and not after.has(address) {
@@ -115,6 +240,7 @@ fn Findings.settle_by_lines(edit self, address: PageAddress, keepers: Keepers, a
 // Goes by identity and exact contents alone.
 fn trace_pages(before: Pages, after: Pages) -> Findings {
   claim are_genuine(result.candidates, after)
+  claim result.edited.is_empty()
   claim every address, _ in result.fates { before.has(address) }
   claim every address, was in before {
     result.fates.get(address) is some(fate) and is_justified(fate, address, was, after)
@@ -122,7 +248,7 @@ fn trace_pages(before: Pages, after: Pages) -> Findings {
 
   claim every address, was in before {
     result.fates.get(address) is some(fate)
-      and is_right(fate, address, was, before, after, result.candidates)
+      and is_right_by_tracing(fate, address, was, before, after, result.candidates)
   }
 
   surveyed = index_surveyed(before)
@@ -222,7 +348,7 @@ fn fate_of(
   proved require is_index(candidates, before, after)
   proved require are_arrivals(arrivals, before, after)
   claim is_justified(result, address, was, after)
-  claim is_right(result, address, was, before, after, candidates)
+  claim is_right_by_tracing(result, address, was, before, after, candidates)
 
   proof in_place_is_right(address, was, before, after, surveyed, candidates)
   if is_in_place(address, was, after, surveyed, candidates) { return :stayed }

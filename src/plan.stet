@@ -1,16 +1,22 @@
 // Compares a knowledge base before and after, and works out its redirects.
+part proofs/plan
+
 import ./compaction { Homes }
-import ./matching { Fate, Findings, is_evidently }
+import ./matching { Candidates, Fate, Findings, is_evidently }
 import ./pages { Page, Pages }
 import ./redirects { Address, PageAddress, Table }
-import ./successors { is_renamed, is_renamed_to, is_same_file, is_successor, is_unedited }
+import ./successors {
+  goes_by_lines, has_newcomer, is_only_successor, is_still_at, is_renamed, is_renamed_to,
+  is_same_file, is_successor, is_successor_by_lines, is_traced, is_unedited, keeps_text,
+}
 
 pub data Plan { findings: Findings, redirects: Table }
 
 pub fn make_plan(before: Pages, after: Pages) -> Plan {
   claim every address, was in before {
     result.findings.fates.get(address) is some(fate)
-      and matching.is_justified(fate, address, was, after)
+      and (matching.is_justified(fate, address, was, after)
+        or goes_by_lines(address, was, before, after))
   }
 
   // Each page is rightly called stayed, moved, vanished or ambiguous.
@@ -18,6 +24,19 @@ pub fn make_plan(before: Pages, after: Pages) -> Plan {
     result.findings.fates.get(address) is some(fate)
       and matching.is_right(fate, address, was, before, after, result.findings.candidates)
   }
+
+  // Lines make no difference to a page that's traced, or to one that was surveyed without any.
+  claim every address, was in before {
+    if is_traced(address, was, before, after) or was.lines.is_empty() {
+      result.findings.fates.get(address) is some(fate)
+        and matching.is_right_by_tracing(
+          fate, address, was, before, after, result.findings.candidates,
+        )
+    }
+  }
+
+  // The editors can check every move that rests on lines.
+  claim matching.are_edited(result.findings, before, after)
 
   // A bookmark that would break follows its page's file, if that has just one name now.
   claim every address, was in before {
@@ -83,11 +102,22 @@ pub fn make_plan(before: Pages, after: Pages) -> Plan {
       or result.redirects.destination(address) == address
   }
 
-  // No bookmark is redirected to an unrelated page, even one that has its page's file number.
+  // Lines never hide a page, since its address is only redirected to the old file or contents.
+  claim every address, _ in after {
+    result.redirects.destination(address) == address
+      or (before.get(address) is some(was)
+        and after.get(result.redirects.destination(address)) is some(now)
+        and is_evidently(was, now))
+  }
+
+  // No bookmark is redirected to an unrelated page, even one that has its page's file number or its
+  // template.
   claim every address, was in before {
     every other, now in after {
       if other != address and result.redirects.destination(address) == other {
-        is_evidently(was, now)
+        is_evidently(was, now) or any line in now.lines {
+          every from, page in before { page.lines.has(line) == (from == address) }
+        }
       }
     }
   }
@@ -97,6 +127,7 @@ pub fn make_plan(before: Pages, after: Pages) -> Plan {
     every other, _ in after {
       if other != address and result.redirects.destination(address) == other {
         is_successor(other, was, before, after)
+          or is_successor_by_lines(other, address, was, before, after)
       }
     }
   }
@@ -106,6 +137,7 @@ pub fn make_plan(before: Pages, after: Pages) -> Plan {
     every other, _ in after {
       if other != address and result.redirects.landing(address) == other {
         is_successor(other, was, before, after)
+          or is_successor_by_lines(other, address, was, before, after)
           or (result.findings.fates.get(address) is some(:moved(to))
             and result.findings.fates.get(to) is some(:moved(_)))
       }
@@ -114,6 +146,17 @@ pub fn make_plan(before: Pages, after: Pages) -> Plan {
 
   findings = matching.find_pages(before, after)
   redirects = table_for(findings, after)
+  prove every address, was in before {
+    every to, _ in after {
+      if is_sure_move(to, address, was, before, after) { redirects.destination(address) == to }
+    }
+  } by {
+    fate = findings.fates[address]
+    sure_move_is_found(fate, to, address, was, before, after, findings.candidates)
+  }
+
+  proof sure_moves(before, after)
+  proof keepers_have_own_lines(before, after)
   Plan { findings, redirects }
 }
 

@@ -80,6 +80,11 @@ pub spec fn has_newcomer(address: PageAddress, before: Pages, after: Pages) -> B
   }
 }
 
+// Its file or its exact contents are at its address, or lead to a possible successor.
+pub spec fn is_traced(address: PageAddress, was: Page, before: Pages, after: Pages) -> Bool {
+  is_still_at(address, was, before, after) or has_successor(was, before, after)
+}
+
 // The page that was surveyed at this address had the line, and no other did.
 pub spec fn is_own_line(line: Line, address: [u8], before: Pages) -> Bool {
   before.get(address) is some(was)
@@ -97,4 +102,20 @@ pub spec fn keeps_text(to: PageAddress, address: PageAddress, before: Pages, aft
   now = after.get(to) else return false
   kept = own_lines_in(now, address, before)
   kept >= 3 and 2 * kept > own_lines_in(was, address, before)
+}
+
+// Lines are the last resort, and only count if some page keeps the text.
+pub spec fn goes_by_lines(address: PageAddress, was: Page, before: Pages, after: Pages) -> Bool {
+  not is_traced(address, was, before, after)
+    and any to, _ in after { keeps_text(to, address, before, after) }
+}
+
+pub spec fn is_successor_by_lines(
+  to: PageAddress,
+  address: PageAddress,
+  was: Page,
+  before: Pages,
+  after: Pages,
+) -> Bool {
+  not is_traced(address, was, before, after) and keeps_text(to, address, before, after)
 }
