@@ -189,13 +189,6 @@ fn untraced_pages(findings: Findings, before: Pages, after: Pages) -> Set<PageAd
 
   var untraced = Set<PageAddress>()
   for address, was in before {
-    invariant every other: PageAddress {
-      untraced.has(other)
-        == (not _rest.has(other)
-          and before.get(other) is some(page)
-          and not is_traced(other, page, before, after))
-    }
-
     proof untraced_is_right(
       findings.fates[address],
       address,

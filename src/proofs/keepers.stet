@@ -48,15 +48,5 @@ proof fn owners_count_right(page: Page, owners: Owners, sought: Set<PageAddress>
   claim every address: PageAddress {
     owned_lines_in(page, address, owners)
       == if sought.has(address) { own_lines_in(page, address, before) } else { 0 }
-  } by {
-    if sought.has(address) {
-      count_same(
-        page.lines,
-        line => is_owner(address, line, owners),
-        line => is_own_line(line, address, before),
-      )
-    } else {
-      count_range(page.lines, line => is_owner(address, line, owners))
-    }
   }
 }

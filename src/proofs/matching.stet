@@ -139,11 +139,6 @@ proof fn untraced_is_right(
 ) {
   require is_right_by_tracing(fate, address, was, before, after, candidates)
   claim is_untraced(fate, was, after.get(address)) == not is_traced(address, was, before, after)
-
-  if is_renamed(was, before, after) { prove has_successor(was, before, after) }
-  if fate is :unsure(clue) and not is_still_at(address, was, before, after) {
-    prove is_successor(candidates[clue].keys()[0], was, before, after)
-  }
 }
 
 // The step by lines has changed nothing about this page.

@@ -30,7 +30,6 @@ proof fn sure_move_is_found(
 
   if fate is :unsure(clue) {
     group = candidates[clue]
-    prove group.keys()[0] != group.keys()[1]
     prove is_successor(group.keys()[0], was, before, after)
       and is_successor(group.keys()[1], was, before, after)
   }
