@@ -51,10 +51,43 @@ a survey was saved, but the line that says so couldn't be printed.
    that was moved and then edited in place. Where there's no time of birth, the number only counts if
    the contents and the modification time are unchanged too.
 3. Then it's looked for by its contents (SHA-256), which finds a page that was copied.
+4. If those steps don't *trace* it to its address or to any possible successor, it's looked for by
+   its lines. That finds a page that got both a new file and new contents, as it does from `sed -i`.
 
-A page that got both a new file and new contents can't be traced. It has stayed put if a new file has
-its address, and has vanished otherwise. `sed -i` makes new files, so compare before you mend links.
+### By its lines
+A regular file has lines if it has at most 1,048,576 bytes and no zero byte. They're split at line
+feeds, trimmed of spaces, tabs and carriage returns, and compared by their bytes. Blank lines, order
+and repeats don't count.
 
+A page's *own lines* are those that no other surveyed page has, so a template or a footer is no
+evidence. A present page *keeps its text* by having at least three of them, and more than half. Any
+present page may, even one that stayed put, and one may keep several pages' text. The first of these
+that fits is the page's fate:
+1. If no page keeps its text, it has stayed put if a new file has its address, and vanished if not.
+2. If the page at its own address keeps its text, it stayed put.
+3. If just one page does, and its own address has no page now, it moved there.
+4. Otherwise the pages that keep its text are its possible successors, even if there's just one.
+
+The report ends with the moves of the third kind, for you to check. `--table` doesn't list them.
+
+    Moved and edited:
+      /docs/a.md -> /guides/a.md (3 of 4 lines)
+
+The step has these limits, so it's still surest to compare before you mend links:
+- **A very short page** isn't found, since three of its own lines have to be left unchanged.
+- **A page that was mostly rewritten** isn't found. Any change inside a line loses the whole line,
+  so rewrapping the paragraphs is rewriting them.
+- **Duplicates** have no lines of their own, and nor do hard links to one file. **Near duplicates**
+  have only the lines in which they differed, so they may have too few, or be found by just those.
+- **An earlier survey,** from before this step, has no lines. It gives the answers that it always
+  did.
+- A deleted page counts as moved to a page that has since quoted most of it, as after a merge.
+
+A survey holds 64 bits of each line's SHA-256, and not its text, and chance collisions are ignored.
+Someone who has the survey can still test a guess at a whole line. Earlier versions of the program
+can't open a survey that has lines.
+
+### Backups, links and disks
 A file or link whose own name ends in `~` or `.bak`, in lower case, is a backup and isn't a page.
 Neither command reads, counts or lists one, even if an earlier survey recorded it. So a page that was
 saved at its old address, leaving a backup, stayed put, and one of which only a backup can be traced
@@ -73,18 +106,22 @@ Proved, for any two lists of pages, about the plan in memory:
 - Each page is rightly called stayed put, moved, vanished or ambiguous, as "How a page is found" and
   NOTES.md define those. src/successors.stet states them apart from the code. So no move is missed,
   and a page has only vanished if it has no possible successor.
+- Lines make no difference to the fate or the possible successors of a page that's traced, or of one
+  that was surveyed without lines.
 - With the longest matching prefix winning, the table sends every moved page to its new home in one
   step.
 - A page is never redirected if its address still has the same file. Nor is it if the address has the
   same contents, unless its own file was renamed and a surveyed duplicate took its place. No other
-  present page is redirected either, unless its address was a moved page's.
-- A page only counts as moved to one with the same contents, or the same number *and* birth, so never
-  by a file number alone.
+  present page is redirected either, unless its address was that of a page which was traced
+  elsewhere. So lines never get a present page redirected.
+- A page only counts as moved to one with the same contents, or the same number *and* birth, or that
+  keeps its text. So it's never by a file number alone, or by lines that surveyed pages shared.
 - No surveyed address is redirected to an existing page that isn't one of its possible successors.
   Nor does a browser end up at one by following up to 20 redirects, unless the page moved to an
   address that another moved page left.
 - The lists that the report is written from have exactly the pages that vanished, and exactly the
-  ambiguous ones, each with all of its possible successors and no others.
+  ambiguous ones, each with all of its possible successors and no others. The one for "Moved and
+  edited" has exactly the pages that moved by their lines, each with the right two counts.
 - Whenever the table redirects an address that has a page now, it's in the list that the warning is
   written from.
 
@@ -101,20 +138,26 @@ The proofs begin with the lists of pages, and end before the text. They don't sh
 finishes. Only tested:
 - Scanning, on a fake disk and a real one. A mounted disk, a failing disk and a page that changes
   while it's read are only tried on the fake one.
+- Which files have lines, how those are split and fingerprinted, and that a survey doesn't hold
+  their text. The proofs take each page's fingerprints as given.
 - Which names are backups, and that both commands print the same with backups as without them.
 - Printing the report and the table, which are read back after generated reshuffles with copies,
-  duplicates, hard links, reused numbers and files with no time of birth. That includes the list of
-  addresses that pages took from each other, with `--table` and without.
+  duplicates, hard links, reused numbers, edits, merges and files with no time of birth. That
+  includes the list of addresses that pages took from each other, with `--table` and without. How
+  the ambiguous pages are grouped is tested on examples.
 - That a folder which moved whole takes one rule, and that no table is smaller for the same
   destinations. That's against an exhaustive search of small trees, and against the table that
   rearranged a deep one. A page with no successor is held at its address once a rule would mislead
   its readers, and that choice may cost more rules than the best one.
-- That the commands join these parts up rightly, refuse a damaged survey, read one from the first
+- That the commands join these parts up rightly, refuse a damaged survey, read one from an earlier
   version, and save one whole or not at all.
+- That each command takes under a minute on 100,000 pages that were all moved and edited.
 
-Checked on every run: a survey's checksum, that a page's size and modification time didn't change
-while it was read, and that no folder's change time did during the scan. A disk with a coarse clock
-can hide a change that comes in the same tick as the one before it.
+Checked on every run: a survey's checksum, that a page's fingerprints have no repeats, that its size
+and modification time didn't change while it was read, and that no folder's change time did during
+the scan. A disk with a coarse clock can hide a change that comes in the same tick as the one before
+it.
 
-On 500,000 small pages that were in the disk's cache, a survey took 5 s, and a comparison 7 s and
-420 MB.
+On 500,000 small pages that were in the disk's cache, a survey took 4 s, and a comparison 5 s and
+480 MB. On 100,000 pages of 40 lines, all moved and edited, a survey took 2 s and filled 43 MB, and
+a comparison took 4 s and 350 MB.
