@@ -1,13 +1,13 @@
 # Notes
 
 ## Open questions about the spec
-None.
+- Should a folder's rule take the bookmark of a skipped page to whatever has its name in the new folder? The ticket for `--skip` gives such a page no fate, and doesn't lift rule 4. So for now, the rule may only take it to the same file, the same contents or no page. If /docs/print/ is skipped, and is generated afresh in /guides/print/, the table has an exception that keeps its bookmarks where they are.
 
 ## Rules that must always hold
-1. With the longest matching prefix winning, the table sends my bookmark to its page's new home in one step.
-2. A page that stayed put is never redirected, and no rule hides a new page.
+1. With the longest matching prefix winning, the table sends my bookmark to its page's new home in one step, unless either address is skipped.
+2. A page that stayed put is never redirected, and no rule hides a new page, even in a skipped folder.
 3. A reused file number alone is never taken as proof of a move.
-4. If my page vanished or has several possible successors, the editors are told, and I'm never redirected to an unrelated page.
+4. If my page vanished or has several possible successors, the editors are told, unless it's skipped. I'm never redirected to an unrelated page, even from a skipped folder or into one.
 5. The table is compact: a folder that moved whole takes one rule, however many pages it has, apart from what rules 2 and 4 need.
 6. The knowledge base is never changed, and a saved survey is never overwritten.
 7. I get the same report and table, whether or not backups are lying around.
@@ -17,6 +17,7 @@ None.
 11. Matching by lines never causes an address that has a page now to be redirected.
 12. A survey doesn't hold the pages' readable text, and an earlier survey still opens.
 13. Time and memory may grow with the amount of text, but not with the number of pairs of pages.
+14. What a skipped folder holds, or held at the survey, makes no difference to any other page's fate or possible successors. So a line that only skipped pages shared is still evidence, despite rule 10.
 
 ## Other rules
 - Every regular file and symbolic link is a page, hidden ones too, apart from backups, and anything named `.git`, `.hg` or `.svn` and what's inside it. Folders, pipes and devices aren't pages.
@@ -31,7 +32,8 @@ None.
 - A duplicate that was there all along is no successor, nor is a copy onto an address that had the same contents.
 - A bookmark follows its own file, even if a duplicate or any other surveyed page took its address.
 - A folder's rule may cover an unmatched page, if it leads nowhere or to a possible successor, both in one step and for a browser that follows up to 20 redirects.
+- The table has the exceptions that rules 2 and 4 need for skipped pages, so its rules may name them, though the report's lists don't.
 - A folder that moves into itself, or whose name is taken, may need more rules than one, since rule 2 comes before rule 5.
 - Of equally small tables, the one with narrower rules is chosen.
-- If any page or folder can't be read, a page changes while it's read, or anything, even a backup, is added, removed or renamed during the scan, the command fails and prints no partial result.
+- If any page or folder can't be read, a page changes while it's read, or anything, even a backup, is added, removed or renamed during the scan, the command fails and prints no partial result. That goes for skipped folders too.
 - A survey can't be saved inside the knowledge base. It doesn't record the folder's own path, so the whole knowledge base may be relocated.
