@@ -5,6 +5,7 @@ import ./compaction { Homes }
 import ./matching { Candidates, Fate, Findings, is_evidently }
 import ./pages { Page, Pages }
 import ./redirects { Address, PageAddress, Table }
+import ./skipping { Skipped }
 import ./successors {
   goes_by_lines, has_newcomer, is_only_successor, is_still_at, is_renamed, is_renamed_to,
   is_same_file, is_successor, is_successor_by_lines, is_traced, is_unedited, keeps_text,
@@ -12,7 +13,8 @@ import ./successors {
 
 pub data Plan { findings: Findings, redirects: Table }
 
-pub fn make_plan(before: Pages, after: Pages) -> Plan {
+// The skipped pages aren't in `before` or `after`, and only matter to the table.
+pub fn make_plan(before: Pages, after: Pages, skipped: Skipped = Skipped {}) -> Plan {
   claim every address, was in before {
     result.findings.fates.get(address) is some(fate)
       and (matching.is_justified(fate, address, was, after)
@@ -145,7 +147,7 @@ pub fn make_plan(before: Pages, after: Pages) -> Plan {
   }
 
   findings = matching.find_pages(before, after)
-  redirects = table_for(findings, after)
+  redirects = table_for(findings, after, skipped)
   prove every address, was in before {
     every to, _ in after {
       if is_sure_move(to, address, was, before, after) { redirects.destination(address) == to }
@@ -164,7 +166,7 @@ spec fn is_possible_successor(successor: PageAddress, fate: Fate, findings: Find
   fate is :unsure(clue) and findings.candidates.get(clue) is some(group) and group.has(successor)
 }
 
-fn table_for(findings: Findings, after: Pages) -> Table {
+fn table_for(findings: Findings, after: Pages, skipped: Skipped) -> Table {
   claim every address, fate in findings.fates {
     if fate is :moved(to) { result.destination(address) == to }
   }
@@ -192,15 +194,15 @@ fn table_for(findings: Findings, after: Pages) -> Table {
   // A page with no home costs no rule, unless a folder's rule would mislead its readers, at once or
   // by way of another rule. Then it's held at its address. The table is made again, since one rule
   // may hold a whole folder of them.
-  var homes = known_homes(findings, after)
+  var homes = known_homes(findings, after, skipped)
   loop {
     invariant are_homes(homes, findings, after)
 
     redirects = compaction.smallest_table(homes)
-    misled = findings.fates.keys().filter(
+    misled = (findings.fates.keys() + skipped.before.keys()).filter(
       address => not homes.has(address)
-        and (misleads(redirects.resolve(address), findings.fates[address], findings, after)
-          or misleads(redirects.follow(address), findings.fates[address], findings, after))
+        and (misleads(redirects.resolve(address), address, findings, after, skipped)
+          or misleads(redirects.follow(address), address, findings, after, skipped))
     )
     if misled.is_empty() { return redirects }
     for address in misled {
@@ -222,11 +224,12 @@ spec fn are_homes(homes: Homes, findings: Findings, after: Pages) -> Bool {
     }
 }
 
-fn known_homes(findings: Findings, after: Pages) -> Homes {
+fn known_homes(findings: Findings, after: Pages, skipped: Skipped) -> Homes {
   claim are_homes(result, findings, after)
 
   var homes = Homes()
   for address, _ in after { homes[address] = address }
+  for address, _ in skipped.after { homes[address] = address }
   for address, fate in findings.fates {
     if fate is :moved(to) { homes[address] = to }
   }
@@ -234,8 +237,19 @@ fn known_homes(findings: Findings, after: Pages) -> Homes {
   homes
 }
 
-// Whether there's a page at `destination` that isn't one of the possible successors.
-fn misleads(destination: Address, fate: Fate, findings: Findings, after: Pages) -> Bool {
-  after.has(destination)
-    and not (fate is :unsure(clue) and findings.candidates[clue].has(destination))
+// Whether there's a page at `destination` that isn't a possible successor of the one that was
+// surveyed at `address`. A skipped page has none, so only its own file or contents will do.
+fn misleads(
+  destination: Address,
+  address: PageAddress,
+  findings: Findings,
+  after: Pages,
+  skipped: Skipped,
+) -> Bool {
+  now = after.get(destination) else skipped.after.get(destination) else return false
+  if skipped.before.get(address) is some(was) {
+    return now.identity() != was.identity() and now.contents != was.contents
+  }
+
+  not (findings.fates[address] is :unsure(clue) and findings.candidates[clue].has(destination))
 }

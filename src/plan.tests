@@ -3,14 +3,19 @@ import ./reshuffles { Births, Folder, Name, Place, Reshuffle, Site }
 import ./samples { empty, file, lettered, reusing, tree }
 
 // The rules for when four pages have moved from /a/ to /b/, along with these other changes.
-fn rules_beside_a_move(before: [(Str, Page)], after: [(Str, Page)]) -> List<Text> {
+fn rules_beside_a_move(
+  before: [(Str, Page)],
+  after: [(Str, Page)],
+  skip: [Str] = [],
+) -> List<Text> {
   var was = tree(before), now = tree(after)
   for inode in 101..=104 {
     was["/a/{inode}".bytes] = file(inode, "page {inode}")
     now["/b/{inode}".bytes] = file(inode, "page {inode}")
   }
 
-  make_plan(was, now).redirects.rules
+  skipped = skipping.set_aside(edit was, edit now, skip.map(folder => copy folder.bytes))
+  make_plan(was, now, skipped).redirects.rules
     .map((from, to) => "{from.utf8_lossy()} > {to.utf8_lossy()}")
     .sorted()
 }
@@ -45,6 +50,34 @@ test "a folder's rule may take an edited page to one that keeps its text, and to
 
 test "a new page in the old folder isn't hidden" {
   expect rules_beside_a_move([], [("/a/new", file(1, "x"))]) == ["/a/ > /b/", "/a/new > /a/new"]
+}
+
+test "a skipped page isn't hidden, whether it stayed put or is new" {
+  page = ("/a/trash/x", file(1, "x"))
+  expected: List<Text> = ["/a/ > /b/", "/a/trash/x > /a/trash/x"]
+  expect rules_beside_a_move([page], [page], skip: ["/a/trash/"]) == expected
+  expect rules_beside_a_move([], [page], skip: ["/a/trash/"]) == expected
+  expect rules_beside_a_move([], [page, ("/a/trash/y", file(2, "y"))], skip: ["/a/trash/"])
+    == ["/a/ > /b/", "/a/trash/ > /a/trash/"]
+}
+
+test "a page that vanished isn't sent to a skipped one" {
+  after = [("/b/trash/x", each(file(1, "x"), file(2, "other")))]
+  expect rules_beside_a_move([("/a/trash/x", file(1, "x"))], after, skip: ["/b/trash/"])
+    == ["/a/ > /b/", "/a/trash/x > /a/trash/x"]
+}
+
+test "a skipped page isn't sent to a stranger, skipped or not" {
+  skip = ["/a/trash/", each("/b/trash/", "/nowhere/")]
+  after = [("/b/trash/x", reusing(1, "other"))]
+  expect rules_beside_a_move([("/a/trash/x", file(1, "x"))], after, skip)
+    == ["/a/ > /b/", "/a/trash/x > /a/trash/x"]
+}
+
+test "a skipped page costs no rule if it went along with its folder, or went elsewhere" {
+  skip = ["/a/trash/", each("/b/trash/", "/nowhere/")]
+  after = [(each("/b/trash/x", "/restored"), each(file(1, "edited"), file(2, "x")))]
+  expect rules_beside_a_move([("/a/trash/x", file(1, "x"))], after, skip) == ["/a/ > /b/"]
 }
 
 type Change =
@@ -330,4 +363,19 @@ test "a deleted page isn't passed on to a stranger by a second rule" {
   redirects = make_plan(before, after).redirects
   expect redirects.resolve(redirects.resolve("/new/index")).utf8_lossy() == "/new/index"
   expect redirects.resolve("/new/leads-nowhere").utf8_lossy() == "/now/leads-nowhere"
+}
+
+test "a second rule passes no page on to a stranger from a skipped folder, or into one" {
+  var before = tree([("/new/sub/index", file(1, "deleted"))])
+  var after = tree([("/old/sub/index", file(2, "other"))])
+  for inode in 10..20 {
+    (from, to) = if inode < 13 { ("new", "now") } else { ("now", "old") }
+    before["/{from}/{inode}".bytes] = file(inode, "page {inode}")
+    after["/{to}/{inode}".bytes] = file(inode, "page {inode}")
+  }
+
+  folder = each("/new/sub/", "/old/sub/")
+  skipped = skipping.set_aside(edit before, edit after, [copy folder.bytes])
+  redirects = make_plan(before, after, skipped).redirects
+  expect redirects.follow("/new/sub/index").utf8_lossy() == "/new/sub/index"
 }
