@@ -1,10 +1,12 @@
 // The command line.
 import cli
 import io
+import system
 import ./pages { has_no_backups }
 import ./plan
 import ./report
 import ./scanning
+import ./skipping
 import ./survey
 
 // No command, now or later, changes a file in any other way.
@@ -21,11 +23,16 @@ type Command =
   | compare(folder: cli.File, survey: cli.File, Compare)  // list the redirects, afterward
 
 data Compare {
-  table: Bool,  // print only the rules, as two columns with a tab between them
+  table: Bool,                // print only the rules, as two columns with a tab between them
+  skip: List<SkippedFolder>,  // leave out the pages below this folder, such as /trash/
 }
 
+type SkippedFolder = Text
+  where it.starts_with("/") and it.ends_with("/") and it != "/",
+    "has to begin and end with a slash, and can't be / alone"
+
 Options is cli.Cli { command as "COMMAND" }
-Compare is cli.Cli
+Compare is cli.Cli { skip as "--skip ADDRESS" }
 
 // Linux dates a file's birth by a clock that ticks at least every 10 ms.
 const two_clock_ticks = 20ms
@@ -73,9 +80,11 @@ fn save_survey(folder: cli.File, out: cli.File) {
 fn compare(folder: cli.File, saved: cli.File, options: Compare) {
   claim never uses files except [files.read]
 
-  before = survey.decode(io.read(saved.path()))
-  after = scanning.scan(folder.path())
-  made = plan.make_plan(before, after)
+  var before = survey.decode(io.read(saved.path()))
+  var after = scanning.scan(folder.path())
+  folders = options.skip.map(address => system.raw_name_bytes(address))  // They needn't be UTF-8.
+  skipped = skipping.set_aside(edit before, edit after, folders)
+  made = plan.make_plan(before, after, skipped)
   if options.table {
     io.write_stdout(report.table_text(made.redirects))
     io.print_error(report.table_remarks(made, after).trim_suffix("\n"))  // It adds a newline.

@@ -465,3 +465,101 @@ test "an earlier survey gives the answers that it always did" with scenarios {
       == "3 pages surveyed: 0 stayed put, 2 moved, 0 vanished, 1 with several possible successors."
   })
 }
+
+test "a page that went to a skipped trash has vanished" with scenarios {
+  files: List<(Str, [u8])> = [
+    ("before/docs/a.md", "A\n"),
+    ("before/docs/b.md", "B\n"),
+    ("before/docs/c.md", "C\n"),
+    ("before/docs/fax.md", "Fax\n"),
+    ("before/trash/back.md", "Back\n"),
+    ("before/trash/old.md", "Old\n"),
+    ("before/trashcan/k.md", "K\n"),
+    ("after/back.md", "Back\n"),
+    ("after/guides/a.md", "A\n"),
+    ("after/guides/b.md", "B\n"),
+    ("after/guides/c.md", "C\n"),
+    ("after/trash/2026/c.md", "C\n"),
+    ("after/trash/fax.md", "Fax\n"),
+    ("after/trashcan/k.md", "K\n"),
+  ]
+  scenarios.run(main, autostart: false, files: files, () => {
+    expect run_command("survey before saved") == CommandResult { stdout: "Surveyed 7 pages.\n" }
+    stdout = """
+      5 pages surveyed: 1 stayed put, 3 moved, 1 vanished, 0 with several possible successors.
+
+      Redirects (the longest matching prefix wins):
+        /docs/ -> /guides/
+
+      Vanished:
+        /docs/fax.md
+
+      """
+    expect run_command("compare after saved --skip /trash/") == CommandResult { stdout }
+
+    // None of these covers a page.
+    for folder in ["/nowhere/", "/%74rash/", "/./trash/", "/trash/fax.md/", "//"] {
+      expect run_command("compare after saved --skip {folder} --table") == CommandResult {
+        stdout: "/docs/\t/guides/\n/docs/fax.md\t/trash/fax.md\n/trash/back.md\t/back.md\n",
+        stderr: "7 pages surveyed: 1 stayed put, 4 moved, 1 vanished, "
+          + "1 with several possible successors.\n",
+      }
+    }
+  })
+}
+
+test "a line is a page's own if only skipped copies shared it" with scenarios {
+  files: List<(Str, [u8])> = [
+    ("before/bins.md", "Bins\n"),
+    ("before/hr/leave.md", "leave 1\nleave 2\nleave 3\nSee /hr/\n"),
+    ("before/hr/pay.md", "pay 1\npay 2\npay 3\nSee /hr/\n"),
+    ("before/hr/visa.md", "visa 1\nvisa 2\nvisa 3\nSee /hr/\n"),
+    ("before/print view/hr/leave.md", "Printable\nleave 1\nleave 2\nleave 3\nSee /hr/\n"),
+    ("before/print view/hr/pay.md", "Printable\npay 1\npay 2\npay 3\nSee /hr/\n"),
+    ("before/print view/hr/visa.md", "Printable\nvisa 1\nvisa 2\nvisa 3\nSee /hr/\n"),
+    ("after/office/trash/bins.md", "Bins\n"),
+    ("after/people/leave.md", "leave 1\nleave 2\nleave 3\nSee /people/\n"),
+    ("after/people/pay.md", "pay 1\npay 2\npay 3\nSee /people/\n"),
+    ("after/print view/people/leave.md", "Printable\nleave 1\nleave 2\nleave 3\nSee /people/\n"),
+    ("after/print view/people/pay.md", "Printable\npay 1\npay 2\npay 3\nSee /people/\n"),
+    ("after/trash/visa.md", "visa 1\nvisa 2\nvisa 3\nSee /people/\n"),
+  ]
+  scenarios.run(main, autostart: false, files: files, () => {
+    expect run_command("survey before saved") == CommandResult { stdout: "Surveyed 7 pages.\n" }
+    stdout = """
+      4 pages surveyed: 0 stayed put, 3 moved, 1 vanished, 0 with several possible successors.
+
+      Redirects (the longest matching prefix wins):
+        /bins.md -> /office/trash/bins.md
+        /hr/ -> /people/
+
+      Vanished:
+        /hr/visa.md
+
+      Moved and edited:
+        /hr/leave.md -> /people/leave.md (3 of 3 lines)
+        /hr/pay.md -> /people/pay.md (3 of 3 lines)
+
+      """
+    expect run_command("compare after saved --skip /trash/ --skip '/print view/'")
+      == CommandResult { stdout }
+
+    rules = "/bins.md\t/office/trash/bins.md\n/hr/\t/people/\n/hr/visa.md\t/trash/visa.md\n"
+    stderr =
+      "4 pages surveyed: 0 stayed put, 4 moved, 0 vanished, 0 with several possible successors.\n"
+    expect run_command("compare after saved --table --skip '/print view/hr/' --skip '/print view/'")
+      == CommandResult { stdout: rules, stderr }
+  })
+}
+
+test "--skip only takes the address of a folder below the top" with scenarios {
+  with_site(() => {
+    expect run_command("survey kb saved --skip /docs/").exit_code == 2
+    expect run_command("survey kb saved").exit_code == 0
+    for value in ["/trash", "trash/", "trash", "/", "''", "", "/trash/ --skip /"] {
+      ended = run_command("compare kb saved --skip {value}")
+      expect ended.exit_code == 2 and ended.stdout == ""
+      expect ended.stderr.lines()[0].contains("--skip")
+    }
+  })
+}

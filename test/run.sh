@@ -17,9 +17,9 @@ begin() {
 
 survey() { "$PROGRAM" survey . ../saved > /dev/null; }
 
-# The report, less its summary, has to be what's on standard input.
+# The report, less its summary, has to be what's on standard input. Any arguments are options.
 expect_report() {
-  "$PROGRAM" compare . ../saved > ../report
+  "$PROGRAM" compare . ../saved "$@" > ../report
   tail -n +3 ../report > ../details
   diff - ../details || { echo "in the case $name"; exit 1; }
 }
@@ -73,6 +73,16 @@ mv "$odd" plain
 expect_report <<END
 Redirects (the longest matching prefix wins):
   /a%09b%0Ac%FF%20é/ -> /plain/
+END
+
+begin odd-name-skipped
+mkdir "$odd"
+echo a > a.md
+survey
+mv a.md "$odd"
+expect_report --skip "/$odd/" <<END
+Vanished:
+  /a.md
 END
 
 begin page-becomes-folder
