@@ -8,7 +8,7 @@ import system { FakeDisk, FakeEnv, FakeStdout }
 import unix { FakeStderr, FileControl, FileInfo, Stderr }
 import ./printouts { lines_under, read_address, read_rules }
 import ./redirects { Table }
-import ./reshuffles { Place, Reshuffle }
+import ./reshuffles { Folder, Place, Reshuffle, Site }
 
 fn with_site(scene: fn()) {
   files: List<(Str, [u8])> = [
@@ -562,4 +562,67 @@ test "--skip only takes the address of a folder below the top" with scenarios {
       expect ended.stderr.lines()[0].contains("--skip")
     }
   })
+}
+
+type Subfolder = Folder where it is not :top
+
+fn skip_options(folders: [Subfolder]) -> Text {
+  folders.map(folder => "--skip {folder.path}").join(" ")
+}
+
+fn emptied(site: Site, folders: [Subfolder]) -> Site {
+  ids = site.ids.filter((address, _) => folders.all(folder => not address.starts_with(folder.path)))
+  Site { ..site, ids }
+}
+
+// What a report says of the pages' fates, less anything about the table.
+fn fates_in(report: Str) -> List<Text> {
+  report.split_text("\n\n")
+    .filter(block => not block.starts_with("Redirects"))
+    .flat_map(block => block.lines().map(line => copy line.cut_text(" (a folder's rule").0))
+}
+
+fn table_in(report: Str) -> Table {
+  Table { rules: Map.of_pairs(read_rules(lines_under("Redirects", report))) }
+}
+
+test "other pages fare as if the skipped folders were empty, and no reader is misled" (
+  reshuffle: Reshuffle,
+  folders: [Subfolder; 2],
+) with Fs, Disk, FileInfo, FileControl = FakeDisk.new() {
+  (before, after) = reshuffle.play()
+  (rest_before, rest_after) = (emptied(before, folders), emptied(after, folders))
+  before.write_to_disk()
+  expect run_main("survey kb whole").exit_code == 0
+  rest_before.write_to_disk()
+  expect run_main("survey kb rest").exit_code == 0
+
+  after.write_to_disk()
+  reported = run_main("compare kb whole {skip_options(folders)}")
+  rest_after.write_to_disk()
+  expected = run_main("compare kb rest")
+  expect reported.exit_code == 0 and expected.exit_code == 0
+  expect fates_in(reported.stdout) == fates_in(expected.stdout)
+  expect run_main("compare kb rest {skip_options(folders)}") == expected
+
+  served = table_in(reported.stdout)
+  hidden = after.ids.keys().filter(address => served.resolve(address) != address).sorted()
+  expect lines_under("Redirected,", reported.stdout).map(line => read_address(line)) == hidden
+
+  plain = table_in(expected.stdout)
+  unmatched = (
+    lines_under("Vanished", expected.stdout) + lines_under("Several", expected.stdout)
+  ).map(line => read_address(line))
+  for address, id in before.ids {
+    destination = served.resolve(address)
+    if rest_before.ids.has(address) and not unmatched.has(address) {
+      expect destination == plain.resolve(address)
+    } else if destination != address and after.ids.get(destination) is some(now) {
+      if rest_before.ids.has(address) {
+        expect rest_after.ids.has(destination)
+      } else {
+        expect now == id or after.texts[now] == before.texts[id]
+      }
+    }
+  }
 }

@@ -42,3 +42,16 @@ assert run("compare", "after", "saved") == (
     "\nMoved and edited:\n"
     + "".join(f"  /docs/{page} -> /guides/{page} ({moves[page]} lines)\n" for page in sorted(moves))
 )
+
+# Skipped pages aren't found by their lines, so the folder's rule mustn't take them anywhere.
+topics = tuple(f"topic{number}/" for number in range(10))
+options = [f"--skip=/{folder}/{topic}" for folder in ("docs", "guides") for topic in topics]
+rest = sorted(page for page in moves if not page.startswith(topics))
+assert run("compare", "after", "saved", *options) == (
+    "90,001 pages surveyed: 0 stayed put, 90,001 moved, 0 vanished, "
+    "0 with several possible successors.\n"
+    "\nRedirects (the longest matching prefix wins):\n  /docs/ -> /guides/\n"
+    + "".join(f"  /docs/{topic} stays\n" for topic in topics)
+    + "\nMoved and edited:\n"
+    + "".join(f"  /docs/{page} -> /guides/{page} ({moves[page]} lines)\n" for page in rest)
+)
