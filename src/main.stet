@@ -4,6 +4,7 @@ import io
 import system
 import ./pages { has_no_backups }
 import ./plan
+import ./redirects { Address }
 import ./report
 import ./scanning
 import ./skipping
@@ -33,6 +34,11 @@ type SkippedFolder = Text
 
 Options is cli.Cli { command as "COMMAND" }
 Compare is cli.Cli { skip as "--skip ADDRESS" }
+
+// Returns the bytes that were typed, since a folder's name needn't be UTF-8.
+fn Compare.skipped_folders(self) -> List<Address> {
+  @skip.map(folder => system.raw_name_bytes(folder))
+}
 
 // Linux dates a file's birth by a clock that ticks at least every 10 ms.
 const two_clock_ticks = 20ms
@@ -80,10 +86,19 @@ fn save_survey(folder: cli.File, out: cli.File) {
 fn compare(folder: cli.File, saved: cli.File, options: Compare) {
   claim never uses files except [files.read]
 
+  // The pages that are compared are just those that were surveyed or scanned outside the folders.
+  claim before plan.make_plan(was, now, aside) {
+    (any survey.decode(_) returned surveyed {
+      skipping.is_split(surveyed, was, aside.before, options.skipped_folders())
+    })
+      and any scanning.scan(_) returned scanned {
+        skipping.is_split(scanned, now, aside.after, options.skipped_folders())
+      }
+  }
+
   var before = survey.decode(io.read(saved.path()))
   var after = scanning.scan(folder.path())
-  folders = options.skip.map(address => system.raw_name_bytes(address))  // They needn't be UTF-8.
-  skipped = skipping.set_aside(edit before, edit after, folders)
+  skipped = skipping.set_aside(edit before, edit after, options.skipped_folders())
   made = plan.make_plan(before, after, skipped)
   if options.table {
     io.write_stdout(report.table_text(made.redirects))

@@ -15,6 +15,7 @@ pub data Plan { findings: Findings, redirects: Table }
 
 // The skipped pages aren't in `before` or `after`, and only matter to the table.
 pub fn make_plan(before: Pages, after: Pages, skipped: Skipped = Skipped {}) -> Plan {
+  proved require skipped.is_apart_from(before) and skipped.is_apart_from(after)
   claim every address, was in before {
     result.findings.fates.get(address) is some(fate)
       and (matching.is_justified(fate, address, was, after)
@@ -146,6 +147,27 @@ pub fn make_plan(before: Pages, after: Pages, skipped: Skipped = Skipped {}) -> 
     }
   }
 
+  // A skipped page has no fate to count or list.
+  claim every address, _ in skipped.before { not result.findings.fates.has(address) }
+
+  // No rule hides a skipped page.
+  claim every address, _ in skipped.after { result.redirects.destination(address) == address }
+
+  // No other page's bookmark is redirected to one. Nor does a browser end up at one, unless its
+  // page took a moved page's address.
+  claim every address, _ in before {
+    every other, _ in skipped.after {
+      result.redirects.destination(address) != other
+        and (result.redirects.landing(address) != other
+          or (result.findings.fates.get(address) is some(:moved(to))
+            and result.findings.fates.get(to) is some(:moved(_))))
+    }
+  }
+
+  // A skipped page's bookmark is never redirected to an unrelated page.
+  claim meets_no_stranger(result.redirects, skipped.before, after)
+  claim meets_no_stranger(result.redirects, skipped.before, skipped.after)
+
   findings = matching.find_pages(before, after)
   redirects = table_for(findings, after, skipped)
   prove every address, was in before {
@@ -166,7 +188,24 @@ spec fn is_possible_successor(successor: PageAddress, fate: Fate, findings: Find
   fate is :unsure(clue) and findings.candidates.get(clue) is some(group) and group.has(successor)
 }
 
+// Each bookmark only leads to the same file or contents, whether in one step or for a browser.
+spec fn meets_no_stranger(redirects: Table, bookmarked: Pages, present: Pages) -> Bool {
+  every address, was in bookmarked {
+    every other, now in present {
+      if other != address
+          and (redirects.destination(address) == other or redirects.landing(address) == other) {
+        is_evidently(was, now)
+      }
+    }
+  }
+}
+
 fn table_for(findings: Findings, after: Pages, skipped: Skipped) -> Table {
+  proved require skipped.is_apart_from(after)
+  proved require every address, _ in findings.fates {
+    not skipped.before.has(address) and not skipped.after.has(address)
+  }
+
   claim every address, fate in findings.fates {
     if fate is :moved(to) { result.destination(address) == to }
   }
@@ -191,12 +230,24 @@ fn table_for(findings: Findings, after: Pages, skipped: Skipped) -> Table {
     }
   }
 
+  claim every address, _ in skipped.after { result.destination(address) == address }
+  claim every address, fate in findings.fates {
+    every other, _ in skipped.after {
+      if result.destination(address) == other or result.landing(address) == other {
+        fate is :moved(_) or is_possible_successor(other, fate, findings)
+      }
+    }
+  }
+
+  claim meets_no_stranger(result, skipped.before, after)
+  claim meets_no_stranger(result, skipped.before, skipped.after)
+
   // A page with no home costs no rule, unless a folder's rule would mislead its readers, at once or
   // by way of another rule. Then it's held at its address. The table is made again, since one rule
   // may hold a whole folder of them.
   var homes = known_homes(findings, after, skipped)
   loop {
-    invariant are_homes(homes, findings, after)
+    invariant are_homes(homes, findings, after, skipped)
 
     redirects = compaction.smallest_table(homes)
     misled = (findings.fates.keys() + skipped.before.keys()).filter(
@@ -206,7 +257,7 @@ fn table_for(findings: Findings, after: Pages, skipped: Skipped) -> Table {
     )
     if misled.is_empty() { return redirects }
     for address in misled {
-      invariant are_homes(homes, findings, after)
+      invariant are_homes(homes, findings, after, skipped)
 
       homes[address] = address
     }
@@ -214,8 +265,9 @@ fn table_for(findings: Findings, after: Pages, skipped: Skipped) -> Table {
 }
 
 // Every page that's there or has moved has a home, and only one that moved has a new one.
-spec fn are_homes(homes: Homes, findings: Findings, after: Pages) -> Bool {
+spec fn are_homes(homes: Homes, findings: Findings, after: Pages, skipped: Skipped) -> Bool {
   (every address, _ in after { homes.has(address) })
+    and (every address, _ in skipped.after { homes.has(address) })
     and (every address, fate in findings.fates {
       if fate is :moved(to) { homes.get(address) == to }
     })
@@ -225,15 +277,24 @@ spec fn are_homes(homes: Homes, findings: Findings, after: Pages) -> Bool {
 }
 
 fn known_homes(findings: Findings, after: Pages, skipped: Skipped) -> Homes {
-  claim are_homes(result, findings, after)
+  claim are_homes(result, findings, after, skipped)
 
-  var homes = Homes()
-  for address, _ in after { homes[address] = address }
-  for address, _ in skipped.after { homes[address] = address }
+  var homes = present_homes(after, skipped)
   for address, fate in findings.fates {
     if fate is :moved(to) { homes[address] = to }
   }
 
+  homes
+}
+
+fn present_homes(after: Pages, skipped: Skipped) -> Homes {
+  claim every address, _ in after { result.has(address) }
+  claim every address, _ in skipped.after { result.has(address) }
+  claim every address, home in result { home == address }
+
+  var homes = Homes()
+  for address, _ in after { homes[address] = address }
+  for address, _ in skipped.after { homes[address] = address }
   homes
 }
 

@@ -3,6 +3,7 @@ import ./matching { Fate, Findings }
 import ./pages { Clue, Pages }
 import ./plan { Plan }
 import ./redirects { Address, PageAddress, Table }
+import ./skipping { Skipped }
 
 // Each rule on a line: its prefix, a tab and the replacement.
 pub fn table_text(redirects: Table) -> Text {
@@ -138,9 +139,10 @@ fn hidden_pages(plan: Plan, after: Pages) -> List<PageAddress> {
   addresses_where(plan, fate => fate is :moved(_)).filter(address => after.has(address))
 }
 
-pub proof fn every_hidden_page_is_listed(before: Pages, after: Pages) {
+pub proof fn every_hidden_page_is_listed(before: Pages, after: Pages, skipped: Skipped) {
+  require skipped.is_apart_from(before) and skipped.is_apart_from(after)
   claim every address, _ in after {
-    if plan.make_plan(before, after) returns made {
+    if plan.make_plan(before, after, skipped) returns made {
       made.redirects.destination(address) == address or hidden_pages(made, after).has(address)
     }
   }
