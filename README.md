@@ -35,6 +35,30 @@ a tab and its replacement. Standard error gets the summary, and then the report'
 The exit code is 1 if something can't be read or saved, and 2 for a wrong command line. It's 101 if
 a survey was saved, but the line that says so couldn't be printed.
 
+### Skipping a folder
+To leave out folders that are served but aren't the editors' concern, such as a trash or generated
+copies, give `compare` a `--skip` for each. That works with any survey, and with `--table` too.
+
+    reshuffle compare kb before.survey --skip /trash/ --skip /print/
+
+- The value is a folder's address from the top of the knowledge base, spelled as on disk, with no
+  `%XX`. It has to begin and end with a slash, and can't be `/` alone. Values may overlap, and one
+  that covers no page changes nothing.
+- It covers the pages at any depth below that folder, so `/trash/` doesn't cover `/trashcan/` or
+  `/docs/trash/`. If the folder itself has moved, skip both of its addresses.
+- A page that was surveyed there isn't looked for, counted or listed, and one that's there now is
+  nobody's possible successor.
+- Every other page gets the fate that it would have if those folders had been empty, at the survey
+  and now. So a page that went to a skipped trash has vanished, unless it's found elsewhere, and a
+  line is still a page's own if only skipped pages shared it.
+
+The table still never redirects the address of a page that's in a skipped folder now, and sends no
+other page's bookmark to one. A rule for a folder above may take along a skipped page's bookmark,
+but only to the same file, the same contents or no page. Those take exceptions, such as
+`/docs/trash/ stays`, so the rules may name skipped addresses.
+
+Skipped folders are still read, so the comparison fails if one can't be, or changes during the scan.
+
 ## Using the table
 - A prefix that ends in a slash matches everything below that folder. Any other matches one page.
 - Replace the longest matching prefix, **once**. A rule that maps a prefix to itself is an exception,
@@ -92,7 +116,7 @@ A file or link whose own name ends in `~` or `.bak`, in lower case, is a backup 
 Neither command reads, counts or lists one, even if an earlier survey recorded it. So a page that was
 saved at its old address, leaving a backup, stayed put, and one of which only a backup can be traced
 has vanished. A folder with such a name is an ordinary folder. No other name marks a page as stale,
-so one that's moved to a trash folder, or renamed to `a.md.old`, has moved.
+so one that's renamed to `a.md.old`, or put in a trash folder that you don't skip, has moved.
 
 Addresses that go through a link to a folder don't count. So `/latest/page` doesn't follow the link
 `/latest` when that moves, and a folder's rule can redirect it, with no warning, though both stayed.
@@ -102,7 +126,7 @@ A disk that records births is trusted to keep its file numbers. If it doesn't, a
 mounts, pages that were made in the same instant can be taken for each other.
 
 ## What's proved and what's tested
-Proved, for any two lists of pages, about the plan in memory:
+Proved about the plan in memory, for any two lists of pages, less those that are skipped:
 - Each page is rightly called stayed put, moved, vanished or ambiguous, as "How a page is found" and
   NOTES.md define those. src/successors.stet states them apart from the code. So no move is missed,
   and a page has only vanished if it has no possible successor.
@@ -125,6 +149,15 @@ Proved, for any two lists of pages, about the plan in memory:
 - Whenever the table redirects an address that has a page now, it's in the list that the warning is
   written from.
 
+Proved about skipped folders:
+- The pages that are compared are exactly those that were surveyed or scanned outside them. So the
+  fates and possible successors above go by the other pages alone, and a skipped page has no fate.
+- The address of a page that's in one now is never redirected.
+- No other surveyed page's address is redirected to such a page. Nor does a browser end up at one,
+  unless its page moved to an address that another moved page left.
+- If a skipped page's surveyed address is redirected to an existing page, in one step or for a
+  browser, that has the same contents, or the same number and birth.
+
 Proved about files:
 - `compare` changes no file, and `survey` can only create the one that you name.
 - It does that only after the library has said that the name is outside the knowledge base. The
@@ -140,6 +173,9 @@ finishes. Only tested:
   while it's read are only tried on the fake one.
 - Which files have lines, how those are split and fingerprinted, and that a survey doesn't hold
   their text. The proofs take each page's fingerprints as given.
+- Which values `--skip` takes, how they're turned into bytes, and that the report gives the same
+  fates as it does when the folders really are empty. That a skipped page costs no needless rule is
+  tested on examples.
 - Which names are backups, and that both commands print the same with backups as without them.
 - Printing the report and the table, which are read back after generated reshuffles with copies,
   duplicates, hard links, reused numbers, edits, merges and files with no time of birth. That
