@@ -126,49 +126,59 @@ A disk that records births is trusted to keep its file numbers. If it doesn't, a
 mounts, pages that were made in the same instant can be taken for each other.
 
 ## What's proved and what's tested
-Proved about the plan in memory, for any two lists of pages, less those that are skipped:
-- Each page is rightly called stayed put, moved, vanished or ambiguous, as "How a page is found" and
-  NOTES.md define those. src/successors.stet states them apart from the code. So no move is missed,
-  and a page has only vanished if it has no possible successor.
-- Lines make no difference to the fate or the possible successors of a page that's traced, or of one
-  that was surveyed without lines.
-- With the longest matching prefix winning, the table sends every moved page to its new home in one
-  step.
+The proofs about pages begin with the two lists of pages, surveyed and present, and end before
+anything is printed. They don't show that a comparison finishes, or that it can't crash. In them:
+- *The same contents* means, for a symbolic link, the same target's name, whatever page that leads
+  to. For an empty file it means the same name.
+- *The same file* means the same file number and time of birth. A link is given no time of birth,
+  and nor is any file on some disks. Then it means the same number, contents and modification time.
+- An address that goes through a link to a folder isn't a page, so nothing is proved of it.
+- A browser follows up to 20 redirects.
+
+So the proofs don't keep a link's bookmark from going to an unrelated link with the same target's
+name, such as another folder's `index.md -> README.md`. REVIEWS.md shows that happening.
+
+Proved about the pages that aren't skipped:
+- Each page is called stayed put, moved, vanished or ambiguous (with several possible successors)
+  just as "How a page is found" and NOTES.md say. So no move that those steps can find is missed,
+  and a page has only vanished if they find no possible successor.
+- Lines make no difference to a page that's traced by its file or its contents, or to one that was
+  surveyed without lines.
+- With the longest matching prefix winning, the table sends every page that's called moved to its
+  new home in one step.
 - A page is never redirected if its address still has the same file. Nor is it if the address has the
-  same contents, unless its own file was renamed and a surveyed duplicate took its place. No other
-  present page is redirected either, unless its address was that of a page which was traced
-  elsewhere. So lines never get a present page redirected.
-- A page only counts as moved to one with the same contents, or the same number *and* birth, or that
-  keeps its text. So it's never by a file number alone, or by lines that surveyed pages shared.
-- No surveyed address is redirected to an existing page that isn't one of its possible successors.
-  Nor does a browser end up at one by following up to 20 redirects, unless the page moved to an
-  address that another moved page left.
-- The lists that the report is written from have exactly the pages that vanished, and exactly the
-  ambiguous ones, each with all of its possible successors and no others. The one for "Moved and
-  edited" has exactly the pages that moved by their lines, each with the right two counts.
-- Whenever the table redirects an address that has a page now, it's in the list that the warning is
-  written from.
+  same contents, unless its own file was renamed and a surveyed duplicate took its place.
+- An address that has a page now is only redirected if the page that used to be there was traced
+  elsewhere, by its file or its contents. Every such address is in the list for the warning.
+- A page only counts as moved to one that has the same contents, has the same number *and* birth, or
+  keeps its text. So it's never by a file number alone, or by lines that compared pages shared at
+  the survey. But with no time of birth, a reused number can decide among pages with the same
+  contents.
+- If a page's bookmark is redirected to an existing page, that's one of its possible successors.
+  So is any other page that a browser ends up at, unless the page moved to an address that another
+  moved page left.
+- The lists that the report is written from have exactly the pages that vanished, the ambiguous
+  ones with just their possible successors, and the "Moved and edited" ones with the right counts.
 
 Proved about skipped folders:
-- The pages that are compared are exactly those that were surveyed or scanned outside them. So the
-  fates and possible successors above go by the other pages alone, and a skipped page has no fate.
-- The address of a page that's in one now is never redirected.
-- No other surveyed page's address is redirected to such a page. Nor does a browser end up at one,
-  unless its page moved to an address that another moved page left.
-- If a skipped page's surveyed address is redirected to an existing page, in one step or for a
-  browser, that has the same contents, or the same number and birth.
+- Exactly the pages outside them are compared. So a skipped page has no fate, and makes no
+  difference to any other page's fate or possible successors.
+- A page that's in one now is never redirected.
+- The bookmark of a page that isn't skipped is never redirected to a page that is. Nor does a
+  browser end up at one, unless its page moved to an address that another moved page left.
+- A skipped page's bookmark is only redirected to the same file, the same contents or no page. That
+  holds for where a browser ends up too.
 
 Proved about files:
 - `compare` changes no file, and `survey` can only create the one that you name.
-- It does that only after the library has said that the name is outside the knowledge base. The
-  library takes a folder that's mounted in two places for two folders.
-- It waits for more than 10 ms between scanning and saving. That a file which is made afterward has
-  a later birth is assumed of Linux's clock.
-- A survey's bytes decode to the pages that were encoded, less any backups.
-- Neither list that's compared has a backup in it.
+- `survey` first checks that the name is outside the knowledge base. The check follows links, but
+  takes a folder that's mounted in two places for two folders.
+- `survey` waits for more than 10 ms between scanning and saving, so that a file which is made
+  afterward has a later time of birth. That 10 ms is enough is assumed of Linux's clock.
+- A survey reads back as the pages that were put in it, less any backups.
+- No backup is compared.
 
-The proofs begin with the lists of pages, and end before the text. They don't show that a comparison
-finishes. Only tested:
+Only tested:
 - Scanning, on a fake disk and a real one. A mounted disk, a failing disk and a page that changes
   while it's read are only tried on the fake one.
 - Which files have lines, how those are split and fingerprinted, and that a survey doesn't hold
