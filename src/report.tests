@@ -1,6 +1,6 @@
 import ./printouts { lines_under, read_address, read_rules }
 import ./reshuffles { Reshuffle }
-import ./samples { file, lettered, tree }
+import ./samples { file, lettered, link, tree }
 
 fn report_on(before: Pages, after: Pages) -> Text {
   full_text(plan.make_plan(before, after), after)
@@ -110,6 +110,34 @@ test "a page that's ambiguous by its lines is a group by itself, and edited page
     Moved and edited:
       /short -> /terse (3 of 3 lines)
       /z%20long -> /a%20long (1000 of 1200 lines)
+
+    """
+}
+
+test "links that got each other's numbers go with their own folders" {
+  var before = Pages(), after = Pages()
+  for at, team in ["hr", "it", "legal", "sales"] {
+    before["/docs/{team}/README.md".bytes] = file(10 + at, team)
+    before["/docs/{team}/index.md".bytes] = link(at, "README.md")
+    after["/guides/{team}/README.md".bytes] = file(20 + at, team)
+    after["/guides/{team}/index.md".bytes] = link(3 - at, "README.md")
+  }
+
+  expect report_on(before, after) == """
+    8 pages surveyed: 0 stayed put, 4 moved, 0 vanished, 4 with several possible successors.
+
+    Redirects (the longest matching prefix wins):
+      /docs/ -> /guides/
+
+    Several possible successors:
+      /docs/hr/index.md (a folder's rule takes it to /guides/hr/index.md)
+      /docs/it/index.md (a folder's rule takes it to /guides/it/index.md)
+      /docs/legal/index.md (a folder's rule takes it to /guides/legal/index.md)
+      /docs/sales/index.md (a folder's rule takes it to /guides/sales/index.md)
+        may be /guides/hr/index.md
+        may be /guides/it/index.md
+        may be /guides/legal/index.md
+        may be /guides/sales/index.md
 
     """
 }

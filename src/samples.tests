@@ -27,6 +27,11 @@ pub fn undated(inode: Int, text: Str) -> Page { Page { ..file(inode, text), born
 
 pub fn empty(inode: Int, name: [u8]) -> Page { Page { ..file(inode, ""), contents: :empty(name) } }
 
+// A symbolic link, which never has a birth.
+pub fn link(inode: Int, target: [u8]) -> Page {
+  Page { ..undated(inode, ""), contents: :link(target) }
+}
+
 pub fn tree(files: [(Str, Page)]) -> Pages {
   var pages = Pages()
   for (address, page) in files { pages[address.bytes] = page }

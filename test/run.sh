@@ -63,6 +63,36 @@ Redirects (the longest matching prefix wins):
   /soft.md -> /soft2.md
 END
 
+# After tar, ext4 gives the links each other's numbers.
+for way in tar mv; do
+  begin look-alike-links-$way
+  for team in hr it; do
+    mkdir -p docs/$team
+    echo "About $team" > docs/$team/README.md
+    ln -s README.md docs/$team/index.md
+  done
+  touch -h -d 2026-01-01 docs/*/index.md
+  survey
+  if [ $way = tar ]; then
+    tar cf ../docs.tar -C docs it hr
+    rm -r docs
+    mkdir guides
+    tar xf ../docs.tar -C guides
+  else
+    mv docs guides
+  fi
+  expect_report <<END
+Redirects (the longest matching prefix wins):
+  /docs/ -> /guides/
+
+Several possible successors:
+  /docs/hr/index.md (a folder's rule takes it to /guides/hr/index.md)
+  /docs/it/index.md (a folder's rule takes it to /guides/it/index.md)
+    may be /guides/hr/index.md
+    may be /guides/it/index.md
+END
+done
+
 begin odd-names
 odd=$(printf 'a\tb\nc\377 é')
 mkdir "$odd"
