@@ -147,6 +147,25 @@ pub fn make_plan(before: Pages, after: Pages, skipped: Skipped = Skipped {}) -> 
     }
   }
 
+  // A number with no birth never chooses among pages that were alike. Whatever one of them is
+  // traced to, each of the others that's missing may have become too.
+  claim every address, was in before {
+    every other, twin in before {
+      if was.born is none
+          and twin.born is none
+          and was.contents == twin.contents
+          and was.modified == twin.modified
+          and is_traced(address, was, before, after)
+          and not after.has(other) {
+        every to, _ in after {
+          if may_have_become(to, address, result.findings) {
+            may_have_become(to, other, result.findings)
+          }
+        }
+      }
+    }
+  }
+
   // A skipped page has no fate to count or list.
   claim every address, _ in skipped.before { not result.findings.fates.has(address) }
 
@@ -186,6 +205,11 @@ pub fn make_plan(before: Pages, after: Pages, skipped: Skipped = Skipped {}) -> 
 
 spec fn is_possible_successor(successor: PageAddress, fate: Fate, findings: Findings) -> Bool {
   fate is :unsure(clue) and findings.candidates.get(clue) is some(group) and group.has(successor)
+}
+
+spec fn may_have_become(to: PageAddress, address: PageAddress, findings: Findings) -> Bool {
+  findings.fates.get(address) is some(fate)
+    and (fate == :moved(to) or is_possible_successor(to, fate, findings))
 }
 
 // Each bookmark only leads to the same file or contents, whether in one step or for a browser.

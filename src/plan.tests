@@ -1,6 +1,6 @@
 import ./keepers { Share }
 import ./reshuffles { Births, Folder, Name, Place, Reshuffle, Site }
-import ./samples { empty, file, lettered, reusing, tree }
+import ./samples { empty, file, lettered, link, reusing, tree, undated }
 
 // The rules for when four pages have moved from /a/ to /b/, along with these other changes.
 fn rules_beside_a_move(
@@ -319,6 +319,47 @@ test "however empty pages are renamed, a bookmark is only redirected to its own 
       expect destination == home
     } else {
       expect destination == address or not after.has(destination)
+    }
+  }
+}
+
+type Kind = regular | empty | link
+type Few = Int where 0 <= it <= 2
+
+// A page with so few choices that its number, contents and time are often another's too.
+data Stub { place: Place, kind: Kind, inode: Few, has_birth: Bool, is_touched: Bool }
+
+fn pages_of(stubs: [Stub]) -> Pages {
+  Map.of(stubs, stub => {
+    page = match stub.kind {
+      :regular => file(stub.inode, "Coming soon")
+      :empty => empty(stub.inode, stub.place.name.text)
+      :link => link(stub.inode, "README.md")
+    }
+
+    born = if stub.has_birth { page.born } else { none }
+    (stub.place.address(), Page { ..page, born, modified: if stub.is_touched { 1 } else { 0 } })
+  })
+}
+
+test "look-alikes with no birth fare as if they'd all got new files" (
+  surveyed: List<Stub>,
+  present: List<Stub>,
+) {
+  (before, after) = (pages_of(surveyed), pages_of(present))
+  var renumbered = copy before
+  for _, edit was in renumbered {
+    alike =
+      before.count((_, page) => page.contents == was.contents and page.modified == was.modified)
+    if was.born is none and alike > 1 { was.number.inode += 100 }
+  }
+
+  (plan, expected) = (make_plan(before, after), make_plan(renumbered, after))
+  expect plan.findings.fates == expected.findings.fates
+  expect plan.redirects == expected.redirects
+  for _, fate in plan.findings.fates {
+    if fate is :unsure(clue) {
+      expect plan.findings.candidates[clue] == expected.findings.candidates[clue]
     }
   }
 }
