@@ -73,7 +73,9 @@ Skipped folders are still read, so the comparison fails if one can't be, or chan
    renamed and a surveyed duplicate took its place.
 2. Otherwise it's looked for by identity: its disk, file number and time of birth. That finds a page
    that was moved and then edited in place. Where there's no time of birth, the number only counts if
-   the contents and the modification time are unchanged too.
+   the contents and the modification time are unchanged too, and the page has no *look-alike*:
+   another surveyed page that had both. One that has is treated as if it had got a new file, even
+   after a plain `mv`.
 3. Then it's looked for by its contents (SHA-256), which finds a page that was copied.
 4. If those steps don't *trace* it to its address or to any possible successor, it's looked for by
    its lines. That finds a page that got both a new file and new contents, as it does from `sed -i`.

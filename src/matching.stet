@@ -1,12 +1,13 @@
 // Finds where each surveyed page went, by its identity on disk, its contents and then its lines.
 part proofs/matching
 
+import ./duplicates { Duplicates, are_duplicates, find_duplicates }
 import ./keepers { Keepers, Share, are_keepers, find_keepers, is_share }
 import ./pages { Clue, Page, Pages, Version }
 import ./redirects { PageAddress }
 import ./successors {
   goes_by_lines, is_traced, keeps_text, has_newcomer, has_successor, is_copied_to,
-  is_only_successor, is_renamed, is_renamed_to, is_same_file, is_still_at, is_unedited,
+  is_only_successor, is_renamed, is_renamed_to, is_same_file, is_still_at, is_unedited, is_own_file,
   is_successor,
 }
 
@@ -19,8 +20,10 @@ pub type Fate =
 // For each clue, the present pages that a missing page with that clue may have become.
 pub type Candidates = Map<Clue, Set<PageAddress>>
 
-// The files as they were in the survey.
-type Surveyed = Set<Version>
+data Surveyed {
+  files: Set<Version>,  // as they were in the survey, less those that can't be recognized
+  duplicates: Duplicates,
+}
 
 pub data Findings {
   fates: Map<PageAddress, Fate>,
@@ -258,7 +261,19 @@ fn trace_pages(before: Pages, after: Pages) -> Findings {
 fn index_surveyed(before: Pages) -> Surveyed {
   claim are_surveyed(result, before)
 
-  Set.of(before.map((_, was) => was.version()))
+  duplicates = find_duplicates(before)
+  var files = Set<Version>()
+  for _, was in before {
+    invariant every version: Version {
+      files.has(version) == any from, page in before {
+        not _rest.has(from) and not duplicates.has_look_alike(page) and page.version() == version
+      }
+    }
+
+    if not duplicates.has_look_alike(was) { files.add(was.version()) }
+  }
+
+  Surveyed { files, duplicates }
 }
 
 // A duplicate or a hard link that was there all along isn't where another page went.
@@ -276,12 +291,12 @@ fn index_candidates(before: Pages, after: Pages, surveyed: Surveyed) -> Candidat
     }
 
     previous = before.get(address)
-    if previous?.identity() != now.identity() {
+    if previous?.identity() != now.identity() and not surveyed.duplicates.has_look_alike(now) {
       candidates.get_or_insert(now.identity(), Set()).add(address)
     }
 
     is_accounted_for =
-      (previous is some(was) and was.contents == now.contents) or surveyed.has(now.version())
+      (previous is some(was) and was.contents == now.contents) or surveyed.files.has(now.version())
     if not is_accounted_for {
       candidates.get_or_insert(:contents(now.contents), Set()).add(address)
     }
@@ -305,13 +320,14 @@ fn clues_of_arrivals(
   for address, was in before {
     invariant every clue: Clue {
       clues.has(clue) == any from, page in before {
-        not _rest.has(from) and shows_arrival(clue, from, page, before, after, candidates)
+        not _rest.has(from) and shows_arrival(clue, from, page, before, after, surveyed, candidates)
       }
     }
 
-    clues.add(was.identity())
+    if not surveyed.duplicates.has_look_alike(was) { clues.add(was.identity()) }
     proof in_place_is_right(address, was, before, after, surveyed, candidates)
     if is_in_place(address, was, after, surveyed, candidates) { continue }
+    prove candidates.has(was.identity()) == is_renamed(was, before, after)
     if best_clue(was, candidates) is some(clue) and candidates[clue].size == 1 { clues.add(clue) }
   }
 
@@ -319,7 +335,7 @@ fn clues_of_arrivals(
     is_still_at(address, was, before, after) or tells_newcomer(clues, address, before, after)
   } by {
     if not is_still_at(address, was, before, after) {
-      arrivals_tell(clues, address, before, after, candidates)
+      arrivals_tell(clues, address, before, after, surveyed, candidates)
     }
   }
 
@@ -370,7 +386,7 @@ fn is_in_place(
   // Identity comes first, so a page that was renamed is followed though a duplicate took its place.
   // But with no births, duplicates that were restored from a backup can have each other's numbers.
   is_displaced = candidates.has(was.identity())
-    and surveyed.has(now.version())
+    and surveyed.files.has(now.version())
     and (was.born is not none or was.modified != now.modified)
   not is_displaced
 }

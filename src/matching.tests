@@ -41,9 +41,18 @@ test "the same number on another disk is another file" {
   expect fates([("/a", file(1, "a"))], [("/b", elsewhere)]) == "vanished"
 }
 
-test "identity tells duplicates apart, even with no births" {
-  before = [("/a", undated(1, "same")), ("/b", undated(2, "same"))]
-  expect fates(before, [("/c", undated(2, "same")), ("/d", undated(1, "same"))]) == "to /d, to /c"
+test "with no births, a number only tells duplicates apart if their times do too" {
+  (first, second) = (undated(1, "same"), undated(2, "same"))
+  later = Page { ..second, modified: 1 }
+  expect fates([("/a", first), ("/b", later)], [("/c", later), ("/d", first)]) == "to /d, to /c"
+  expect fates([("/a", first), ("/b", second)], [("/c", second), ("/d", first)])
+    == "maybe /c /d, maybe /c /d"
+}
+
+test "a page with no birth is a look-alike of one that has a birth" {
+  before = [("/a", undated(1, "same")), ("/b", file(2, "same"))]
+  expect fates(before, [("/c", undated(1, "same")), ("/d", undated(3, "same"))])
+    == "maybe /c /d, maybe /c /d"
 }
 
 test "several copies or hard links are several possible successors" {

@@ -9,6 +9,7 @@ import ./skipping { Skipped }
 import ./successors {
   goes_by_lines, has_newcomer, is_only_successor, is_still_at, is_renamed, is_renamed_to,
   is_same_file, is_successor, is_successor_by_lines, is_traced, is_unedited, keeps_text,
+  is_own_file,
 }
 
 pub data Plan { findings: Findings, redirects: Table }
@@ -41,12 +42,13 @@ pub fn make_plan(before: Pages, after: Pages, skipped: Skipped = Skipped {}) -> 
   // The editors can check every move that rests on lines.
   claim matching.are_edited(result.findings, before, after)
 
-  // A bookmark that would break follows its page's file, if that has just one name now.
+  // A bookmark that would break follows its page's file, if that has just one name now, and
+  // can be told from the others.
   claim every address, was in before {
     every to, now in after {
       if not after.has(address)
           and not before.has(to)
-          and is_same_file(was, now)
+          and is_own_file(was, now, before)
           and every other, page in after { other == to or not is_same_file(was, page) } {
         result.redirects.destination(address) == to
       }

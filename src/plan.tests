@@ -149,7 +149,11 @@ test "every page is found after a generated reshuffle" (changes: List<Change>) {
 // Whether a file is one that was surveyed, and still has what it takes to be recognized.
 fn is_traceable(id: Int, before: Site, after: Site) -> Bool {
   was = before.files.get(id) else return false
-  before.ids.values().has(id) and (was.born is not none or was == after.files[id])
+  alike = before.ids.count(
+    (_, other) => before.files[other].contents == was.contents
+      and before.files[other].modified == was.modified
+  )
+  before.ids.values().has(id) and (was.born is not none or (was == after.files[id] and alike == 1))
 }
 
 // The addresses that a file was given, or failing that, those that its contents were given.
@@ -252,7 +256,8 @@ test "pages are found among copies, duplicates, hard links, edits and files with
         or keepers.has(destination)
     }
 
-    if after.ids.get(address) == id and is_traceable(id, before, after) {
+    was = before.files[id]
+    if after.ids.get(address) == id and (was.born is not none or was == after.files[id]) {
       expect destination == address
     }
   }

@@ -12,6 +12,23 @@ pub spec fn is_same_file(was: Page, now: Page) -> Bool {
     and (was.born is not none or (was.modified == now.modified and was.contents == now.contents))
 }
 
+// The page has no birth, and at least two surveyed pages had its contents and modification time.
+pub spec fn is_look_alike(page: Page, before: Pages) -> Bool {
+  page.born is none and any first, one in before {
+    looks_like(page, one)
+      and any second, other in before { second != first and looks_like(page, other) }
+  }
+}
+
+spec fn looks_like(page: Page, other: Page) -> Bool {
+  page.contents == other.contents and page.modified == other.modified
+}
+
+// A look-alike is taken to have got a new file, whatever has its number.
+pub spec fn is_own_file(was: Page, now: Page, before: Pages) -> Bool {
+  is_same_file(was, now) and not is_look_alike(was, before)
+}
+
 pub spec fn is_still_at(address: PageAddress, was: Page, before: Pages, after: Pages) -> Bool {
   after.get(address) is some(now)
     and (is_same_file(was, now)
@@ -28,14 +45,14 @@ pub spec fn made_way_for(now: Page, was: Page, before: Pages, after: Pages) -> B
 // The page's file is at `to`, and not by a hard link that was there all along.
 pub spec fn is_renamed_to(to: PageAddress, was: Page, before: Pages, after: Pages) -> Bool {
   after.get(to) is some(now)
-    and is_same_file(was, now)
+    and is_own_file(was, now, before)
     and not (before.get(to) is some(previous) and is_same_file(previous, now))
 }
 
 // Renaming an empty file isn't an edit, though it changes what stands in for its contents.
 pub spec fn is_unedited(now: Page, before: Pages) -> Bool {
   any _, was in before {
-    is_same_file(was, now)
+    is_own_file(was, now, before)
       and (was.contents == now.contents
         or (was.contents is :empty(_) and now.contents is :empty(_)))
   }
@@ -74,7 +91,7 @@ pub spec fn is_only_successor(to: PageAddress, was: Page, before: Pages, after: 
 // The address has a file that wasn't surveyed, and that isn't known to be where a page went.
 pub spec fn has_newcomer(address: PageAddress, before: Pages, after: Pages) -> Bool {
   after.get(address) is some(now) and every from, was in before {
-    not is_same_file(was, now)
+    not is_own_file(was, now, before)
       and (is_still_at(from, was, before, after)
         or not is_only_successor(address, was, before, after))
   }

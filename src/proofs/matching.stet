@@ -2,7 +2,9 @@
 part of matching
 
 spec fn are_surveyed(surveyed: Surveyed, before: Pages) -> Bool {
-  every now: Page { surveyed.has(now.version()) == is_unedited(now, before) }
+  are_duplicates(surveyed.duplicates, before) and every now: Page {
+    surveyed.files.has(now.version()) == is_unedited(now, before)
+  }
 }
 
 spec fn is_candidate(address: PageAddress, clue: Clue, candidates: Candidates) -> Bool {
@@ -32,9 +34,10 @@ spec fn shows_arrival(
   was: Page,
   before: Pages,
   after: Pages,
+  surveyed: Surveyed,
   candidates: Candidates,
 ) -> Bool {
-  clue == was.identity()
+  (clue == was.identity() and not surveyed.duplicates.has_look_alike(was))
     or (clue == :contents(was.contents)
       and not is_still_at(address, was, before, after)
       and not candidates.has(was.identity())
@@ -79,23 +82,25 @@ proof fn arrivals_tell(
   address: PageAddress,
   before: Pages,
   after: Pages,
+  surveyed: Surveyed,
   candidates: Candidates,
 ) {
-  require is_index(candidates, before, after)
+  require are_surveyed(surveyed, before), is_index(candidates, before, after)
   require before.get(address) is some(was) and not is_still_at(address, was, before, after)
   require every clue: Clue {
-    arrivals.has(clue)
-      == any from, page in before { shows_arrival(clue, from, page, before, after, candidates) }
+    arrivals.has(clue) == any from, page in before {
+      shows_arrival(clue, from, page, before, after, surveyed, candidates)
+    }
   }
 
   claim tells_newcomer(arrivals, address, before, after)
 
   now = after.get(address) else return
-  prove arrivals.has(now.identity()) == any _, page in before { is_same_file(page, now) }
+  prove arrivals.has(now.identity()) == any _, page in before { is_own_file(page, now, before) }
   if arrivals.has(now.identity()) { return }
 
   prove every from, page in before {
-    shows_arrival(:contents(now.contents), from, page, before, after, candidates)
+    shows_arrival(:contents(now.contents), from, page, before, after, surveyed, candidates)
       == (not is_still_at(from, page, before, after)
         and is_only_successor(address, page, before, after))
   } by {

@@ -40,7 +40,7 @@ proof fn sure_moves(before: Pages, after: Pages) {
     every to, now in after {
       if not after.has(address)
           and not before.has(to)
-          and is_same_file(was, now)
+          and is_own_file(was, now, before)
           and every other, page in after { other == to or not is_same_file(was, page) } {
         is_sure_move(to, address, was, before, after)
       }

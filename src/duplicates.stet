@@ -1,0 +1,44 @@
+// Finds what several surveyed pages had in common, since that can't tell one from another.
+import ./pages { Contents, Page, Pages }
+import ./successors { is_look_alike }
+
+pub type Duplicates { contents_and_times: Set<(Contents, i128)> }
+
+pub spec fn are_duplicates(duplicates: Duplicates, before: Pages) -> Bool {
+  every page: Page {
+    duplicates.has_look_alike(page) == is_look_alike(page, before)
+  }
+}
+
+pub fn find_duplicates(before: Pages) -> Duplicates {
+  claim are_duplicates(result, before)
+
+  Duplicates { contents_and_times: repeated(before, page => (page.contents, page.modified)) }
+}
+
+// Whether a copy of another surveyed page would pass for this one, if it were given its number.
+pub fn Duplicates.has_look_alike(self, page: Page) -> Bool {
+  page.born is none and @contents_and_times.has((page.contents, page.modified))
+}
+
+// Returns the keys that more than one page has.
+fn repeated<K: Key + Copy + Owned>(pages: Pages, key_of: fn(Page) -> K) -> Set<K> {
+  var seen = Set<K>(), again = Set<K>()
+  for _, page in pages {
+    invariant every key: K {
+      seen.has(key) == any first, one in pages { not _rest.has(first) and key_of(one) == key }
+    }
+
+    invariant every key: K {
+      again.has(key) == any first, one in pages {
+        not _rest.has(first) and key_of(one) == key and any second, other in pages {
+          second != first and not _rest.has(second) and key_of(other) == key
+        }
+      }
+    }
+
+    if not seen.add(key_of(page)) { again.add(key_of(page)) }
+  }
+
+  again
+}
