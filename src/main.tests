@@ -433,6 +433,115 @@ test "the table covers pages that were found by their lines, and doesn't list th
   })
 }
 
+test "stubs that were written don't go to the one that wasn't" with scenarios {
+  files: List<(Str, [u8])> = [
+    ("before/docs/a.md", "A\n"),
+    ("before/docs/b.md", "B\n"),
+    ("before/docs/c.md", "C\n"),
+    ("before/docs/fax.md", "Coming soon\n"),
+    ("before/docs/leave.md", "Coming soon\n"),
+    ("before/docs/pay.md", "Coming soon\n"),
+    ("after/guides/a.md", "A\n"),
+    ("after/guides/b.md", "B\n"),
+    ("after/guides/c.md", "C\n"),
+    ("after/guides/fax.md", "Coming soon\n"),
+    ("after/guides/leave.md", "Leave\n"),
+    ("after/guides/pay.md", "Pay\n"),
+  ]
+  scenarios.run(main, autostart: false, files: files, () => {
+    expect run_command("survey before saved") == CommandResult { stdout: "Surveyed 6 pages.\n" }
+    stdout = """
+      6 pages surveyed: 0 stayed put, 4 moved, 0 vanished, 2 with several possible successors.
+
+      Redirects (the longest matching prefix wins):
+        /docs/ -> /guides/
+        /docs/leave.md stays
+        /docs/pay.md stays
+
+      Several possible successors:
+        /docs/leave.md
+        /docs/pay.md
+          may be /guides/fax.md
+
+      """
+    expect run_command("compare after saved") == CommandResult { stdout }
+  })
+}
+
+test "a duplicate only moves by its contents if it has some, and keeps its name" with scenarios {
+  files: List<(Str, [u8])> = [
+    ("before/hr/p.md", "Policy\n"),
+    ("before/it/p.md", "Policy\n"),
+    ("before/legal/policy.md", "Policy\n"),
+    ("before/only.md", "Only\n"),
+    ("before/print/only.md", "Only\n"),
+    ("before/a/_index.md", ""),
+    ("before/b/_index.md", ""),
+    ("after/shared/p.md", "Policy\n"),
+    ("after/single.md", "Only\n"),
+    ("after/print/only.md", "Only\n"),
+    ("after/a/_index.md", ""),
+    ("after/c/_index.md", ""),
+  ]
+  scenarios.run(main, autostart: false, files: files, () => {
+    expect run_command("survey before saved") == CommandResult { stdout: "Surveyed 7 pages.\n" }
+    stdout = """
+      7 pages surveyed: 2 stayed put, 2 moved, 0 vanished, 3 with several possible successors.
+
+      Redirects (the longest matching prefix wins):
+        /hr/p.md -> /shared/p.md
+        /it/p.md -> /shared/p.md
+
+      Several possible successors:
+        /b/_index.md
+          may be /c/_index.md
+        /legal/policy.md
+          may be /shared/p.md
+        /only.md
+          may be /single.md
+
+      """
+    expect run_command("compare after saved") == CommandResult { stdout }
+
+    // A skipped copy doesn't make a page a duplicate.
+    expect run_command("compare after saved --skip /print/ --table") == CommandResult {
+      stdout: "/hr/p.md\t/shared/p.md\n/it/p.md\t/shared/p.md\n/only.md\t/single.md\n",
+      stderr: "6 pages surveyed: 1 stayed put, 3 moved, 0 vanished, "
+        + "2 with several possible successors.\n",
+    }
+  })
+}
+
+test "a duplicate under another name has displaced no page" with scenarios {
+  files: List<(Str, [u8])> = [
+    ("before/x.md", "TODO\n"),
+    ("before/y.md", "TODO\n"),
+    ("before/home.md", "Home\n"),
+    ("before/fax.md", "Fax\n"),
+    ("after/y.md", "TODO\n"),
+    ("after/home.md", "TODO\n"),
+    ("after/old/home.md", "Home\n"),
+    ("after/phone.md", "Fax\n"),
+  ]
+  scenarios.run(main, autostart: false, files: files, () => {
+    expect run_command("survey before saved") == CommandResult { stdout: "Surveyed 4 pages.\n" }
+    stdout = """
+      4 pages surveyed: 1 stayed put, 1 moved, 0 vanished, 2 with several possible successors.
+
+      Redirects (the longest matching prefix wins):
+        /fax.md -> /phone.md
+
+      Several possible successors:
+        /home.md (a different file is there now)
+          may be /old/home.md
+        /x.md
+          may be /home.md
+
+      """
+    expect run_command("compare after saved") == CommandResult { stdout }
+  })
+}
+
 // A version that didn't record lines saved this, of the pages in the test's before/.
 const survey_without_lines: [u8] = embed "golden/no-lines.survey"
 

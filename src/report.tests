@@ -142,6 +142,34 @@ test "links that got each other's numbers go with their own folders" {
     """
 }
 
+test "a deleted link isn't sent to another folder's link" {
+  before = tree([
+    ("/hr/README.md", file(1, "HR")),
+    ("/hr/index.md", link(2, "README.md")),
+    ("/it/README.md", file(3, "IT")),
+    ("/it/index.md", pages.Page { ..link(4, "README.md"), modified: each(0, 1) }),
+  ])
+  after = tree([
+    ("/tech/README.md", file(5, "IT")),
+    ("/tech/index.md", pages.Page { ..link(each(2, 6), "README.md"), modified: 2 }),
+  ])
+  expect report_on(before, after) == """
+    4 pages surveyed: 0 stayed put, 1 moved, 1 vanished, 2 with several possible successors.
+
+    Redirects (the longest matching prefix wins):
+      /it/README.md -> /tech/README.md
+
+    Vanished:
+      /hr/README.md
+
+    Several possible successors:
+      /hr/index.md
+      /it/index.md
+        may be /tech/index.md
+
+    """
+}
+
 expect escaped("/café/a b\t\n%?#.md") == "/café/a%20b%09%0A%25%3F%23.md"
 expect escaped(['/', 0xff, 0x1b]) == "/%FF%1B"
 expect escaped(`/\site.example/a\b`) == "/%5Csite.example/a%5Cb"
