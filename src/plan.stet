@@ -8,7 +8,7 @@ import ./redirects { Address, PageAddress, Table }
 import ./skipping { Skipped }
 import ./successors {
   goes_by_lines, has_newcomer, is_only_successor, is_still_at, is_renamed, is_renamed_to,
-  is_same_file, is_successor, is_successor_by_lines, is_traced, is_unedited, keeps_text,
+  is_same_file, is_successor, is_successor_by_lines, is_traced, is_unedited, keeps_text, name_in,
   is_own_file,
 }
 
@@ -164,6 +164,20 @@ pub fn make_plan(before: Pages, after: Pages, skipped: Skipped = Skipped {}) -> 
             may_have_become(to, other, result.findings)
           }
         }
+      }
+    }
+  }
+
+  // Shared contents alone never make a link, an empty file or a page under another name count as
+  // moved.
+  claim every address, was in before {
+    every other, twin in before {
+      if other != address
+          and was.contents == twin.contents
+          and result.findings.fates.get(address) is some(:moved(to))
+          and (was.contents is :link(_) | :empty(_) or name_in(to) != name_in(address)) {
+        is_renamed_to(to, was, before, after)
+          or is_successor_by_lines(to, address, was, before, after)
       }
     }
   }

@@ -369,6 +369,23 @@ test "look-alikes with no birth fare as if they'd all got new files" (
   }
 }
 
+test "among new files, a duplicate only moves as a file with text and its own name" (
+  surveyed: List<Stub>,
+  present: List<Stub>,
+) {
+  before = pages_of(surveyed)
+  var after = pages_of(present)
+  for _, edit now in after { now.number.inode += 100 }
+
+  stubs = Map.of(surveyed, stub => (stub.place.address(), stub))
+  for address, fate in make_plan(before, after).findings.fates {
+    is_duplicate = before.count((_, page) => page.contents == before[address].contents) > 1
+    if is_duplicate and fate is :moved(to) {
+      expect stubs[address].kind is :regular and to.ends_with("/{stubs[address].place.name.text}")
+    }
+  }
+}
+
 test "a folder that moved whole takes one rule" (reshuffle: Reshuffle, folder: Folder) {
   (_, site) = reshuffle.play()
   var before = site.pages()

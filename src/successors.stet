@@ -88,6 +88,12 @@ pub spec fn is_only_successor(to: PageAddress, was: Page, before: Pages, after: 
     and every other, _ in after { other == to or not is_successor(other, was, before, after) }
 }
 
+// The last part of an address.
+pub spec fn name_in(address: [u8]) -> [u8] {
+  slash = address.find_last('/') else return address
+  address[slash + 1..]
+}
+
 // The address has a file that wasn't surveyed, and that isn't known to be where a page went.
 pub spec fn has_newcomer(address: PageAddress, before: Pages, after: Pages) -> Bool {
   after.get(address) is some(now) and every from, was in before {
