@@ -19,6 +19,7 @@
 13. Time and memory may grow with the amount of text, but not with the number of pairs of pages.
 14. What a skipped folder holds, or held at the survey, makes no difference to any other page's fate or possible successors. So a line that only skipped pages shared is still evidence, despite rule 10.
 15. A file number with no time of birth never chooses among pages that were alike in contents and modification time.
+16. Contents that surveyed pages shared never, by themselves, make a link, an empty file or a page under another name count as moved.
 
 ## Other rules
 - Every regular file and symbolic link is a page, hidden ones too, apart from backups, and anything named `.git`, `.hg` or `.svn` and what's inside it. Folders, pipes and devices aren't pages.
@@ -28,7 +29,7 @@
 - A time of birth that's a whole second is ignored, as too coarse to tell two files apart.
 - With no time of birth, which a link never has, a page stayed put if its address has the same contents and modification time, wherever its file number is now.
 - A page with no time of birth is a look-alike even if the other page had one, or was a hard link to the same file.
-- Duplicates that were merged into one new page are all redirected to it.
+- Duplicates that were merged into one new file are redirected to it if they're regular files, aren't empty and had its name.
 - A page that's found elsewhere, with a new file at its old address, has several possible successors, and isn't redirected. That's so even if another page was found in the new file by its lines (rule 9).
 - A page whose possible successors were found by its lines is a group by itself in the report, even if another page has the same ones.
 - A duplicate that was there all along is no successor, nor is a copy onto an address that had the same contents.

@@ -76,7 +76,11 @@ Skipped folders are still read, so the comparison fails if one can't be, or chan
    the contents and the modification time are unchanged too, and the page has no *look-alike*:
    another surveyed page that had both. One that has is treated as if it had got a new file, even
    after a plain `mv`.
-3. Then it's looked for by its contents (SHA-256), which finds a page that was copied.
+3. Then it's looked for by its contents (SHA-256), which finds a page that was copied. A *duplicate*
+   is a page whose contents another surveyed page had too. If this step leads one to a single page,
+   it only counts as moved if it's a regular file, isn't empty and keeps its name. Otherwise it's
+   listed under "Several possible successors" with that page, and isn't taken to have displaced the
+   one that had the address.
 4. If those steps don't *trace* it to its address or to any possible successor, it's looked for by
    its lines. That finds a page that got both a new file and new contents, as it does from `sed -i`.
 

@@ -1,24 +1,42 @@
 // Finds what several surveyed pages had in common, since that can't tell one from another.
 import ./pages { Contents, Page, Pages }
-import ./successors { is_look_alike }
+import ./redirects { PageAddress }
+import ./successors { is_look_alike, name_in, were_shared }
 
-pub type Duplicates { contents_and_times: Set<(Contents, i128)> }
+pub type Duplicates { contents: Set<Contents>, contents_and_times: Set<(Contents, i128)> }
 
 pub spec fn are_duplicates(duplicates: Duplicates, before: Pages) -> Bool {
-  every page: Page {
-    duplicates.has_look_alike(page) == is_look_alike(page, before)
-  }
+  (every contents: Contents {
+    duplicates.contents.has(contents) == were_shared(contents, before)
+  })
+    and every page: Page {
+      duplicates.has_look_alike(page) == is_look_alike(page, before)
+    }
 }
 
 pub fn find_duplicates(before: Pages) -> Duplicates {
   claim are_duplicates(result, before)
 
-  Duplicates { contents_and_times: repeated(before, page => (page.contents, page.modified)) }
+  Duplicates {
+    contents: repeated(before, page => page.contents),
+    contents_and_times: repeated(before, page => (page.contents, page.modified)),
+  }
 }
 
 // Whether a copy of another surveyed page would pass for this one, if it were given its number.
 pub fn Duplicates.has_look_alike(self, page: Page) -> Bool {
   page.born is none and @contents_and_times.has((page.contents, page.modified))
+}
+
+// Whether these contents are too little to show that the page at `from` went to `to`.
+pub fn Duplicates.cast_doubt(self, contents: Contents, from: PageAddress, to: PageAddress) -> Bool {
+  @contents.has(contents) and not (contents is :hashed(_) and name_of(from) == name_of(to))
+}
+
+fn name_of(address: PageAddress) -> [u8] {
+  claim result == name_in(address)
+
+  address.cut_last('/').1 else panic("an address begins with a slash")
 }
 
 // Returns the keys that more than one page has.

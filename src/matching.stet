@@ -6,9 +6,9 @@ import ./keepers { Keepers, Share, are_keepers, find_keepers, is_share }
 import ./pages { Clue, Page, Pages, Version }
 import ./redirects { PageAddress }
 import ./successors {
-  goes_by_lines, is_traced, keeps_text, has_newcomer, has_successor, is_copied_to,
-  is_only_successor, is_renamed, is_renamed_to, is_same_file, is_still_at, is_unedited, is_own_file,
-  is_successor,
+  goes_by_lines, is_traced, keeps_text, has_newcomer, has_successor, is_clear_successor,
+  is_copied_to, is_doubtful, is_only_successor, is_renamed, is_renamed_to, is_same_file,
+  is_still_at, is_unedited, is_own_file, is_successor,
 }
 
 pub type Fate =
@@ -98,9 +98,12 @@ pub spec fn is_right_by_tracing(
   match fate {
     :stayed => may_be_rewritten and not has_successor(was, before, after)
     :vanished => not may_be_rewritten and not has_successor(was, before, after)
-    :moved(to) => not may_be_rewritten and is_only_successor(to, was, before, after)
+    :moved(to) => not may_be_rewritten and is_clear_successor(to, address, was, before, after)
     :unsure(clue) => candidates.get(clue) is some(group)
-      and group.size >= (if may_be_rewritten { 1 } else { 2 })
+      and group.size >= 1
+      and (group.size >= 2
+        or may_be_rewritten
+        or every to in group { is_doubtful(to, address, was, before, after) })
       and every to: PageAddress { group.has(to) == is_successor(to, was, before, after) }
   }
 }
@@ -328,7 +331,10 @@ fn clues_of_arrivals(
     proof in_place_is_right(address, was, before, after, surveyed, candidates)
     if is_in_place(address, was, after, surveyed, candidates) { continue }
     prove candidates.has(was.identity()) == is_renamed(was, before, after)
-    if best_clue(was, candidates) is some(clue) and candidates[clue].size == 1 { clues.add(clue) }
+    if best_clue(was, candidates) is some(clue)
+        and clear_successor(address, clue, surveyed, candidates) is not none {
+      clues.add(clue)
+    }
   }
 
   prove every address, was in before {
@@ -367,9 +373,31 @@ fn fate_of(
     and not arrivals.has(occupant.identity())
     and not arrivals.has(:contents(occupant.contents))
 
+  proof best_clue_is_right(was, before, after, candidates)
   clue = best_clue(was, candidates) else return if may_be_rewritten { :stayed } else { :vanished }
-  group = candidates[clue]
-  if group.size == 1 and not may_be_rewritten { :moved(group.keys()[0]) } else { :unsure(clue) }
+  if may_be_rewritten { return :unsure(clue) }
+  if clear_successor(address, clue, surveyed, candidates) is some(to) {
+    :moved(to)
+  } else {
+    :unsure(clue)
+  }
+}
+
+// Returns the one page that a clue leads to, if that's enough to show a move.
+fn clear_successor(
+  address: PageAddress,
+  clue: Clue,
+  surveyed: Surveyed,
+  candidates: Candidates,
+) -> PageAddress? {
+  group = try candidates.get(clue)
+  if group.size != 1 { return none }
+  to = group.keys()[0]
+  if clue is :contents(contents) and surveyed.duplicates.cast_doubt(contents, address, to) {
+    return none
+  }
+
+  to
 }
 
 fn is_in_place(

@@ -1,5 +1,5 @@
 import ./pages { FileNumber }
-import ./samples { empty, file, lettered, reusing, tree, undated }
+import ./samples { empty, file, lettered, link, reusing, tree, undated }
 
 // Returns each surveyed page's fate, in order.
 fn fates(before: [(Str, Page)], after: [(Str, Page)]) -> Text {
@@ -65,15 +65,23 @@ test "a duplicate or a hard link that's accounted for isn't a successor" {
   before = [("/a", file(1, "same")), ("/b", file(2, "same"))]
   expect fates(before, [("/a", file(each(1, 3), "same"))]) == "stayed, vanished"
   expect fates(before, [("/c", file(1, "same"))]) == "to /c, vanished"
-  expect fates(before, [("/c", file(1, "same")), ("/d", file(3, "same"))]) == "to /c, to /d"
+  expect fates(before, [("/c", file(1, "same")), ("/d/b", file(3, "same"))]) == "to /c, to /d/b"
+  expect fates(before, [("/c", file(1, "same")), ("/d", file(3, "same"))]) == "to /c, maybe /d"
 
   linked = [("/a", file(1, "same")), ("/b", file(1, "same"))]
   expect fates(linked, [("/a", file(1, "same")), ("/c", file(1, "same"))]) == "stayed, to /c"
 }
 
-test "duplicates can be merged into one new page" {
-  before = [("/a", file(1, "same")), ("/b", file(2, "same"))]
-  expect fates(before, [("/c", file(3, "same"))]) == "to /c, to /c"
+test "duplicates can be merged into one new page that has their name" {
+  before = [("/a/x", file(1, "same")), ("/b/x", file(2, "same"))]
+  expect fates(before, [("/x", file(3, "same"))]) == "to /x, to /x"
+  expect fates(before, [("/a/xx", file(3, "same"))]) == "maybe /a/xx, maybe /a/xx"
+}
+
+test "a link or an empty file moves by its contents if no other page had them" {
+  before = [("/a", link(1, "target")), ("/x", empty(2, "x")), ("/y", empty(3, "y"))]
+  expect fates(before, [("/b", link(4, "target")), ("/c/x", empty(5, "x"))])
+    == "to /b, to /c/x, vanished"
 }
 
 test "pages can take each other's addresses" {

@@ -7,9 +7,9 @@ import ./pages { Page, Pages }
 import ./redirects { Address, PageAddress, Table }
 import ./skipping { Skipped }
 import ./successors {
-  goes_by_lines, has_newcomer, is_only_successor, is_still_at, is_renamed, is_renamed_to,
+  goes_by_lines, has_newcomer, is_clear_successor, is_still_at, is_renamed, is_renamed_to,
   is_same_file, is_successor, is_successor_by_lines, is_traced, is_unedited, keeps_text, name_in,
-  is_own_file,
+  were_shared, is_own_file,
 }
 
 pub data Plan { findings: Findings, redirects: Table }
@@ -68,12 +68,15 @@ pub fn make_plan(before: Pages, after: Pages, skipped: Skipped = Skipped {}) -> 
     }
   }
 
-  // If the file is gone, it follows the contents, if just one new file has them.
+  // If the file is gone, it follows the contents, if just one new file has them. A duplicate
+  // also has to be a file with text, and keep its name.
   claim every address, was in before {
     every to, now in after {
       if not after.has(address)
           and not before.has(to)
           and was.contents == now.contents
+          and (not were_shared(was.contents, before)
+            or (was.contents is :hashed(_) and name_in(to) == name_in(address)))
           and (every _, page in before { not is_same_file(page, now) })
           and every other, page in after { other == to or not is_evidently(was, page) } {
         result.redirects.destination(address) == to

@@ -186,12 +186,21 @@ fn has_stayed(address: PageAddress, before: Site, after: Site) -> Bool {
   after.files[now].contents == contents and not is_displaced
 }
 
+// Whether a page went just to `to`, with more to show for it than shared text under another name.
+fn clearly_went_to(to: PageAddress, from: PageAddress, before: Site, after: Site) -> Bool {
+  id = before.ids[from]
+  really_went_to(id, before, after) == [to]
+    and ((after.ids[to] == id and is_traceable(id, before, after))
+      or before.ids.count((_, other) => before.texts[other] == before.texts[id]) == 1
+      or from.split('/').last() == to.split('/').last())
+}
+
 fn is_new_at(address: PageAddress, before: Site, after: Site) -> Bool {
   now = after.ids.get(address) else return false
   not is_traceable(now, before, after)
     and before.ids.all(
-      (from, id) => has_stayed(from, before, after)
-        or really_went_to(id, before, after) != [address]
+      (from, _) => has_stayed(from, before, after)
+        or not clearly_went_to(address, from, before, after)
     )
 }
 
@@ -241,7 +250,7 @@ test "pages are found among copies, duplicates, hard links, edits and files with
       expect fate is :unsure(clue) and plan.findings.candidates[clue].keys().sorted() == keepers
     } else if homes.is_empty() {
       expect fate == if is_new { :stayed } else { :vanished }
-    } else if homes.size == 1 and not is_new {
+    } else if homes.size == 1 and not is_new and clearly_went_to(homes[0], address, before, after) {
       expect fate == :moved(homes[0])
       expect destination == homes[0]
     } else {

@@ -3,7 +3,7 @@
 // This is only for claims. It compares pages field by field, and mustn't use the clues or the
 // indexes that the code does, or one slip would change both.
 import ./lines { Line }
-import ./pages { Page, Pages }
+import ./pages { Contents, Page, Pages }
 import ./redirects { PageAddress }
 
 pub spec fn is_same_file(was: Page, now: Page) -> Bool {
@@ -88,6 +88,37 @@ pub spec fn is_only_successor(to: PageAddress, was: Page, before: Pages, after: 
     and every other, _ in after { other == to or not is_successor(other, was, before, after) }
 }
 
+// At least two surveyed pages had these contents.
+pub spec fn were_shared(contents: Contents, before: Pages) -> Bool {
+  any first, one in before {
+    one.contents == contents
+      and any second, other in before { second != first and other.contents == contents }
+  }
+}
+
+// Only shared contents lead to `to`, and the page is a link, is empty or had another name.
+pub spec fn is_doubtful(
+  to: PageAddress,
+  address: PageAddress,
+  was: Page,
+  before: Pages,
+  after: Pages,
+) -> Bool {
+  not is_renamed(was, before, after)
+    and were_shared(was.contents, before)
+    and (was.contents is :link(_) | :empty(_) or name_in(to) != name_in(address))
+}
+
+pub spec fn is_clear_successor(
+  to: PageAddress,
+  address: PageAddress,
+  was: Page,
+  before: Pages,
+  after: Pages,
+) -> Bool {
+  is_only_successor(to, was, before, after) and not is_doubtful(to, address, was, before, after)
+}
+
 // The last part of an address.
 pub spec fn name_in(address: [u8]) -> [u8] {
   slash = address.find_last('/') else return address
@@ -99,7 +130,7 @@ pub spec fn has_newcomer(address: PageAddress, before: Pages, after: Pages) -> B
   after.get(address) is some(now) and every from, was in before {
     not is_own_file(was, now, before)
       and (is_still_at(from, was, before, after)
-        or not is_only_successor(address, was, before, after))
+        or not is_clear_successor(address, from, was, before, after))
   }
 }
 

@@ -41,8 +41,7 @@ spec fn shows_arrival(
     or (clue == :contents(was.contents)
       and not is_still_at(address, was, before, after)
       and not candidates.has(was.identity())
-      and candidates.get(clue) is some(group)
-      and group.size == 1)
+      and clear_successor(address, clue, surveyed, candidates) is not none)
 }
 
 spec fn are_arrivals(arrivals: Set<Clue>, before: Pages, after: Pages) -> Bool {
@@ -77,6 +76,21 @@ proof fn in_place_is_right(
   prove candidates.has(was.identity()) == is_renamed(was, before, after)
 }
 
+proof fn best_clue_is_right(was: Page, before: Pages, after: Pages, candidates: Candidates) {
+  require is_index(candidates, before, after)
+  claim if best_clue(was, candidates) is some(clue) {
+    (clue is :contents(_)) == not is_renamed(was, before, after) and every to: PageAddress {
+      is_candidate(to, clue, candidates) == is_successor(to, was, before, after)
+    }
+  } else {
+    not has_successor(was, before, after)
+  }
+
+  if candidates.get(was.identity()) is some(group) {
+    prove is_renamed_to(group.keys()[0], was, before, after)
+  }
+}
+
 proof fn arrivals_tell(
   arrivals: Set<Clue>,
   address: PageAddress,
@@ -102,7 +116,7 @@ proof fn arrivals_tell(
   prove every from, page in before {
     shows_arrival(:contents(now.contents), from, page, before, after, surveyed, candidates)
       == (not is_still_at(from, page, before, after)
-        and is_only_successor(address, page, before, after))
+        and is_clear_successor(address, from, page, before, after))
   } by {
     if page.contents == now.contents { only_copy(address, page, before, after, candidates) }
   }

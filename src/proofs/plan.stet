@@ -8,7 +8,7 @@ spec fn is_sure_move(
   before: Pages,
   after: Pages,
 ) -> Bool {
-  is_only_successor(to, was, before, after)
+  is_clear_successor(to, address, was, before, after)
     and not is_still_at(address, was, before, after)
     and not has_newcomer(address, before, after)
 }
@@ -31,7 +31,7 @@ proof fn sure_move_is_found(
   if fate is :unsure(clue) {
     group = candidates[clue]
     prove is_successor(group.keys()[0], was, before, after)
-      and is_successor(group.keys()[1], was, before, after)
+    prove is_successor(group.keys()[1], was, before, after)
   }
 }
 
@@ -64,6 +64,8 @@ proof fn sure_moves(before: Pages, after: Pages) {
       if not after.has(address)
           and not before.has(to)
           and was.contents == now.contents
+          and (not were_shared(was.contents, before)
+            or (was.contents is :hashed(_) and name_in(to) == name_in(address)))
           and (every _, page in before { not is_same_file(page, now) })
           and every other, page in after { other == to or not is_evidently(was, page) } {
         is_sure_move(to, address, was, before, after)
