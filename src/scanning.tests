@@ -1,5 +1,6 @@
 import system { FakeDisk, OpenFile }
 import unix { FileControl, FileIdentity }
+import ./reshuffles { Place }
 
 fn small_site() -> FakeDisk {
   var disk = FakeDisk.new()
@@ -104,6 +105,45 @@ test "a mounted disk is entered, and its file numbers are kept apart from the to
 
   // The top folder's disk goes unnumbered, whichever one that is.
   expect scan("kb/docs").all((_, page) => page.number.device is none)
+}
+
+table Original | text: Str {
+  blank        | ""
+  first        | "one\ntwo\n"
+  duplicate    | "one\ntwo\n"
+  same_size    | "six\nten\n"
+}
+
+fn reads_to_scan(folder: Path) -> Int {
+  earlier = Disk.read_at_yielding.calls.size
+  _ = scan(folder)
+  Disk.read_at_yielding.calls.size - earlier
+}
+
+test "a file is read once, however many names it has, and each is a page" (
+  names: Map<Place, Original>,
+) {
+  disk = io.Folder.open_to_edit(".")
+  for folder in ["originals", "linked/a/b", "linked/b"] { disk.make_folders(folder) }
+  for original in Set.of(names.values()) { disk.save("originals/{original.name}", original.text) }
+  for place, original in names {
+    file_details.make_hard_link_in(
+      disk,
+      "originals/{original.name}",
+      "linked{place.address().utf8_lossy()}",
+    )
+  }
+
+  expect reads_to_scan("linked") == reads_to_scan("originals")
+
+  pages = scan("linked")
+  expect pages.size == names.size
+  for place, original in names {
+    var expected = copy scan("originals")["/{original.name}".bytes]
+    if original is :blank { expected.contents = :empty(place.name.text.bytes) }
+    expect pages[place.address()] == expected
+    expect expected.lines == lines_of(original.text)
+  }
 }
 
 type Meddling =
