@@ -3,12 +3,19 @@ import file_details
 import file_trees { WalkEntry }
 import io
 import sha256 { Sha256 }
-import system { FileTime }
+import system { FileTime, Stat }
 import unix { FileInfo, Metadata }
 import ./lines { Lines, lines_of }
 import ./pages { Contents, FileNumber, Page, Pages, has_no_backups, is_backup }
 
 const version_control_names: List<Text> = [".git", ".hg", ".svn"]
+
+// What a file holds, whatever its name. An empty one has no hash.
+data Reading { sha256: [u8; 32]?, lines: Lines }
+
+// The files with several names that were read. Each goes by its change time too, since an edit can
+// keep the size and put the modification time back.
+type Readings = Map<(Stat, FileTime), Reading>
 
 // Fails if a part can't be read or is moved meanwhile, since its pages would seem to have vanished.
 pub fn scan(path: Path) -> Pages {
@@ -34,12 +41,12 @@ fn last_changes(top: io.Folder) -> Map<List<u8>, FileTime> {
 
 fn read_pages(top: io.Folder) -> Pages {
   top_device = file_details.metadata_of(top).device
-  var pages = Pages()
+  var pages = Pages(), readings = Readings()
   each_entry(top, entry => {
     address = concat(["/", entry.relative_path])
     if is_backup(address) { return }
     page = match entry.event {
-      :found(:file) => read_file(entry, top_device)
+      :found(:file) => read_file(entry, top_device, edit readings)
       :found(:link) => read_link(entry, top_device)
       else => return
     }
@@ -65,18 +72,29 @@ fn metadata_of(entry: WalkEntry) -> Metadata {
 }
 
 // Everything comes from one open file, so it's all about the same one, even if that's replaced.
-fn read_file(entry: WalkEntry, top_device: Int) -> Page {
+fn read_file(entry: WalkEntry, top_device: Int, edit readings: Readings) -> Page {
   file = file_trees.open_entry(entry) else fail file_trees.error_at(entry, :changed)
   file.fail_if_changed(() => {
-    var hash = Sha256.new(), text = List<u8>()
-    file.read_with(chunk => {
-      hash.add(chunk)
-      if text.size <= lines.most_bytes { text.extend(chunk) }  // Past that, it has no lines.
-    })
-
-    contents: Contents = if hash.size() == 0 { :empty(entry.name) } else { :hashed(hash.digest()) }
-    page_of(file_details.metadata_of(file), top_device, birth_of(file), contents, lines_of(text))
+    metadata = file_details.metadata_of(file)
+    Reading { sha256: digest, lines } = read_once(file, metadata, edit readings)
+    contents: Contents = if digest is some(hash) { :hashed(hash) } else { :empty(entry.name) }
+    page_of(metadata, top_device, birth_of(file), contents, lines)
   })
+}
+
+fn read_once(file: io.File, metadata: Metadata, edit readings: Readings) -> Reading {
+  if metadata.links <= 1 { return read_through(file) }
+  readings.get_or_insert_by((file.stat(), metadata.changed), () => read_through(file))
+}
+
+fn read_through(file: io.File) -> Reading {
+  var hash = Sha256.new(), text = List<u8>()
+  file.read_with(chunk => {
+    hash.add(chunk)
+    if text.size <= lines.most_bytes { text.extend(chunk) }  // Past that, it has no lines.
+  })
+
+  Reading { sha256: if hash.size() == 0 { none } else { hash.digest() }, lines: lines_of(text) }
 }
 
 // A link has an address that people bookmark, so it's a page. It's never followed.

@@ -199,6 +199,16 @@ test "a page that changes while it's read, or goes once it's listed, fails the s
   }
 }
 
+test "a file that's edited between two of its names is read again" {
+  Fs.write_file("kb/b", "text")
+  file_details.make_hard_link_in(io.Folder.open_to_edit("kb"), "a", "c")
+  with Disk = Editor { plan: :overwrite, reads_before: 2 } {
+    pages = scan("kb")
+    expect pages["/a".bytes].lines == lines_of("text")
+    expect pages["/c".bytes].lines == lines_of("next")
+  }
+}
+
 test "a page that's moved to where the scan has been fails the scan" {
   with Disk = Editor { plan: :rename("docs/b", "b") } {
     expect scan("kb") fails io.Error { reason: :changed, .. }
