@@ -115,3 +115,58 @@ test "a deep tree takes no more rules than the table that rearranged it" (
 
   expect smallest_table(homes).rules.size <= known.rules.size
 }
+
+test "holding pages gives the rules of a new election, and says what they changed" (
+  moves: List<(Folder, Folder, List<(Folder, Name)>)>,
+  rounds: List<List<(Folder, Folder, Name)>>,
+) {
+  var homes = Homes()
+  for (from, to, pages) in moves {
+    for (folder, name) in pages {
+      homes[page_in(from, folder, name)] = page_in(to, folder, name)
+    }
+  }
+
+  held = rounds.map(pages => pages.map(((outer, folder, name)) => page_in(outer, folder, name)))
+  pages = homes.keys() + homes.values() + held.join([])
+  var known = Outline()
+  for page in pages { known.add(page) }
+  addresses = Set.of(pages.flat_map(page => folders_above(page) + [page]))
+
+  var election = Election(homes)
+  for round in held {
+    earlier = copy election.redirects
+    homeless = Set.of(round).keys().filter(page => not homes.has(page))
+    changed = election.hold(homeless, known)
+    for page in homeless { homes[page] = page }
+    expect election.redirects == Election(homes).redirects
+
+    for address in addresses {
+      (was, now) = (earlier.resolve(address), election.redirects.resolve(address))
+      if was != now and (known.has(was) or known.has(now)) { expect changed.has(address) }
+    }
+  }
+}
+
+fn page_in(outer: Folder, folder: Folder, name: Name) -> PageAddress {
+  "{outer.path}{folder.path[1..]}{name.name}".bytes
+}
+
+test "a folder whose votes were all withdrawn casts none" {
+  homes = homes_of([
+    ("/w", "/k/w"),
+    ("/a/b/x", "/k/a/b/x"),
+    ("/a/b/d/1", "/k/a/b/d/1"),
+    ("/a/b/y", "/e/y"),
+    ("/a/b/z", "/e/z"),
+  ])
+  held: List<PageAddress> = ["/a/b/d/2".bytes, "/a/b/d/3".bytes]
+  pages = homes.keys() + homes.values() + held
+  var known = Outline()
+  for page in pages { known.add(page) }
+
+  var election = Election(homes)
+  expect election.redirects.resolve("/") == "/k/".bytes
+  _ = election.hold(held, known)
+  expect election.redirects.resolve("/") == "/".bytes
+}
