@@ -1,15 +1,15 @@
 // Some pages and the folders above them, as a tree that can be walked from any folder down.
-import ./redirects { Address }
+import ./redirects { Address, PageAddress }
 
 // The names in each folder. There can be millions, so they're borrowed.
 pub type Outline { names: Map<[u8], Set<[u8]>> }
 
 pub fn Outline.new() -> Outline { Outline { names: Map() } }
 
-pub fn Outline.add(edit self, page: [u8]) {
+pub fn Outline.add(edit self, page: PageAddress) {
   from page
 
-  var address = page
+  var address = page[..]
   while split_last_name(address) is some((folder, name)) {
     if not @names.get_or_insert(folder, Set()).add(name) { return }
     address = folder

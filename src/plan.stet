@@ -2,6 +2,7 @@
 part proofs/plan
 
 import ./compaction { Homes }
+import ./holding
 import ./matching { Candidates, Fate, Findings, is_evidently }
 import ./pages { Page, Pages }
 import ./redirects { Address, PageAddress, Table }
@@ -287,19 +288,26 @@ fn table_for(findings: Findings, after: Pages, skipped: Skipped) -> Table {
 
   // A page with no home costs no rule, unless a folder's rule would mislead its readers, at once or
   // by way of another rule. Then it's held at its address. The table is made again, since one rule
-  // may hold a whole folder of them.
+  // may hold a whole folder of them. Which pages to hold isn't proved, so each table is checked.
   var homes = known_homes(findings, after, skipped)
   loop {
     invariant are_homes(homes, findings, after, skipped)
 
     redirects = compaction.smallest_table(homes)
-    misled = (findings.fates.keys() + skipped.before.keys()).filter(
-      address => not homes.has(address)
-        and (misleads(redirects.resolve(address), address, findings, after, skipped)
-          or misleads(redirects.follow(address), address, findings, after, skipped))
+    homeless =
+      (findings.fates.keys() + skipped.before.keys()).filter(address => not homes.has(address))
+    is_misleading = homeless.any(
+      address => misleads(redirects.resolve(address), address, findings, after, skipped)
+        or misleads(redirects.follow(address), address, findings, after, skipped)
     )
-    if misled.is_empty() { return redirects }
-    for address in misled {
+    if not is_misleading { return redirects }
+
+    held = holding.pages_to_hold(
+      homeless,
+      homes,
+      (to, address) => misleads(to, address, findings, after, skipped),
+    )
+    for address in homeless.filter(address => held.has(address)) {
       invariant are_homes(homes, findings, after, skipped)
 
       homes[address] = address

@@ -55,7 +55,7 @@ pub fn Table.resolve(self, address: [u8]) -> Address {
 }
 
 // The Fetch standard has a browser give up after this many.
-const most_redirects = 20
+pub const most_redirects = 20
 
 spec fn sent_repeatedly(rules: Map<Address, Address>, address: [u8], times: Int) -> [u8] {
   if times <= 0 { return address }
