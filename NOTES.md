@@ -1,7 +1,7 @@
 # Notes
 
 ## Open questions about the spec
-- Should a folder's rule take the bookmark of a skipped page to whatever has its name in the new folder? The ticket for `--skip` gives such a page no fate, and doesn't lift rule 4. So for now, the rule may only take it to the same file, the same contents or no page. If /docs/print/ is skipped, and is generated afresh in /guides/print/, the table has an exception that keeps its bookmarks where they are.
+- Does a page displace another if it's only ambiguous because a new file has its old address? The ticket on look-alikes says that no page with several possible successors does, but also that answers without duplicates mustn't change. So for now, such a page still counts as having taken the address of its one successor, and the page that left that address is redirected, with the warning of rule 8.
 
 ## Rules that must always hold
 1. With the longest matching prefix winning, the table sends my bookmark to its page's new home in one step, unless either address is skipped.
@@ -30,11 +30,13 @@
 - With no time of birth, which a link never has, a page stayed put if its address has the same contents and modification time, wherever its file number is now.
 - A page with no time of birth is a look-alike even if the other page had one, or was a hard link to the same file.
 - Duplicates that were merged into one new file are redirected to it if they're regular files, aren't empty and had its name.
+- A duplicate's own file that was moved, unedited, is no successor to another duplicate. So when two are merged by `mv`, the overwritten one has vanished. Look-alikes with no time of birth have no files of their own.
 - A page that's found elsewhere, with a new file at its old address, has several possible successors, and isn't redirected. That's so even if another page was found in the new file by its lines (rule 9).
 - A page whose possible successors were found by its lines is a group by itself in the report, even if another page has the same ones.
 - A duplicate that was there all along is no successor, nor is a copy onto an address that had the same contents.
 - A bookmark follows its own file, even if a duplicate or any other surveyed page took its address.
 - A folder's rule may cover an unmatched page, if it leads nowhere or to a possible successor, both in one step and for a browser that follows up to 20 redirects.
+- A folder's rule may take a skipped page's bookmark only to the same file, the same contents or no page.
 - The table has the exceptions that rules 2 and 4 need for skipped pages, so its rules may name them, though the report's lists don't.
 - A folder that moves into itself, or whose name is taken, may need more rules than one, since rule 2 comes before rule 5.
 - Of equally small tables, the one with narrower rules is chosen.

@@ -50,7 +50,8 @@ copies, give `compare` a `--skip` for each. That works with any survey, and with
   nobody's possible successor.
 - Every other page gets the fate that it would have if those folders had been empty, at the survey
   and now. So a page that went to a skipped trash has vanished, unless it's found elsewhere, and a
-  line is still a page's own if only skipped pages shared it.
+  line is still a page's own if only skipped pages shared it. Nor does a skipped page make another a
+  duplicate or a look-alike.
 
 The table still never redirects the address of a page that's in a skipped folder now, and sends no
 other page's bookmark to one. A rule for a folder above may take along a skipped page's bookmark,
@@ -63,6 +64,8 @@ Skipped folders are still read, so the comparison fails if one can't be, or chan
 - A prefix that ends in a slash matches everything below that folder. Any other matches one page.
 - Replace the longest matching prefix, **once**. A rule that maps a prefix to itself is an exception,
   and means "don't redirect".
+- **A folder's own address isn't a page,** so have the server add its index page's name before it
+  consults the table. Otherwise /docs/lunch/ can be redirected though its index.html stayed put.
 - If pages took each other's addresses, you're told those addresses. Look at them before you serve
   the table as HTTP redirects, since nobody could then reach the pages that are there now. A browser
   that's sent to one would ask again and be redirected twice.
@@ -74,8 +77,8 @@ Skipped folders are still read, so the comparison fails if one can't be, or chan
 2. Otherwise it's looked for by identity: its disk, file number and time of birth. That finds a page
    that was moved and then edited in place. Where there's no time of birth, the number only counts if
    the contents and the modification time are unchanged too, and the page has no *look-alike*:
-   another surveyed page that had both. One that has is treated as if it had got a new file, even
-   after a plain `mv`.
+   another surveyed page that had both. Look-alikes with no time of birth are treated as if they'd
+   all got new files, even after a plain `mv`.
 3. Then it's looked for by its contents (SHA-256), which finds a page that was copied. A *duplicate*
    is a page whose contents another surveyed page had too. If this step leads one to a single page,
    it only counts as moved if it's a regular file, isn't empty and keeps its name. Otherwise it's
@@ -131,6 +134,27 @@ A rule can also lead a deleted page through such a link to an unrelated one.
 A disk that records births is trusted to keep its file numbers. If it doesn't, as FAT may not between
 mounts, pages that were made in the same instant can be taken for each other.
 
+A file is read once, however many hard links it has. But its lines' fingerprints are kept for each
+name, in memory and in a survey, at 8 bytes a line.
+
+## Other limits
+A bookmark can go to the wrong page:
+- **Duplicates with one name,** such as stubs that are all called index.md, can still be merged
+  wrongly. If they get new files and all but one are written, they're all redirected to that one.
+- **A deleted page** can go to a new one with the same contents, such as "TODO" or an empty
+  `_index.md`, or from the same template, if no other surveyed page had those. It can also go to one
+  that quotes it, or to its own file, renamed and rewritten. `--table` flags none of these.
+- **Stale copies** win over the real page if they have its file, as a.md.orig and /docs.bak/ may.
+- **Pointing links at each other's targets** counts as moving them.
+
+The table and the report can also fall short:
+- A folder that has only duplicates gets no rule if they're ambiguous, even if it moved whole.
+- A deleted page counts as stayed put if an edited page in a new file took its address.
+- A `--skip` that covers no page gives no warning.
+- Folders that trade names loop in a browser. With `--table`, the warning of that is lost if
+  standard error can't be written.
+- Holding deleted pages at their addresses can make the table twice as long as it might be.
+
 ## What's proved and what's tested
 The proofs about pages begin with the two lists of pages, surveyed and present, and end before
 anything is printed. They don't show that a comparison finishes, or that it can't crash. In them:
@@ -138,11 +162,12 @@ anything is printed. They don't show that a comparison finishes, or that it can'
   to. For an empty file it means the same name.
 - *The same file* means the same file number and time of birth. A link is given no time of birth,
   and nor is any file on some disks. Then it means the same number, contents and modification time.
+  A look-alike with no time of birth is never traced by it.
 - An address that goes through a link to a folder isn't a page, so nothing is proved of it.
 - A browser follows up to 20 redirects.
 
-So the proofs don't keep a link's bookmark from going to an unrelated link with the same target's
-name, such as another folder's `index.md -> README.md`. REVIEWS.md shows that happening.
+So a link's bookmark can still go to an unrelated link with the same target's name: as a move, if no
+other surveyed link had that target, or else by a folder's rule, as a possible successor.
 
 Proved about the pages that aren't skipped:
 - Each page is called stayed put, moved, vanished or ambiguous (with several possible successors)
@@ -158,8 +183,11 @@ Proved about the pages that aren't skipped:
   elsewhere, by its file or its contents. Every such address is in the list for the warning.
 - A page only counts as moved to one that has the same contents, has the same number *and* birth, or
   keeps its text. So it's never by a file number alone, or by lines that compared pages shared at
-  the survey. But with no time of birth, a reused number can decide among pages with the same
-  contents.
+  the survey.
+- A number never chooses among look-alikes with no time of birth. Whatever one is traced to, any
+  other whose address has no page now may have become too.
+- Contents that surveyed pages shared never, by themselves, make a link, an empty file or a page
+  under another name count as moved.
 - If a page's bookmark is redirected to an existing page, that's one of its possible successors.
   So is any other page that a browser ends up at, unless the page moved to an address that another
   moved page left.
@@ -186,7 +214,7 @@ Proved about files:
 
 Only tested:
 - Scanning, on a fake disk and a real one. A mounted disk, a failing disk and a page that changes
-  while it's read are only tried on the fake one.
+  while it's read are only tried on the fake one. So is counting the reads of hard-linked files.
 - Which files have lines, how those are split and fingerprinted, and that a survey doesn't hold
   their text. The proofs take each page's fingerprints as given.
 - Which values `--skip` takes, how they're turned into bytes, and that the report gives the same
@@ -200,10 +228,14 @@ Only tested:
 - That a folder which moved whole takes one rule, and that no table is smaller for the same
   destinations. That's against an exhaustive search of small trees, and against the table that
   rearranged a deep one. A page with no successor is held at its address once a rule would mislead
-  its readers, and that choice may cost more rules than the best one.
+  its readers, and that choice may cost more rules than the best one. Which pages are held is
+  compared with a plain version, which makes the whole table again after each round of them.
 - That the commands join these parts up rightly, refuse a damaged survey, read one from an earlier
   version, and save one whole or not at all.
-- That each command takes under a minute on 100,000 pages that were all moved and edited.
+- That each command takes under a minute on 100,000 pages that were all moved and edited, and under
+  30 s on 365 hard-linked snapshots of 500 MB. A few edits in a folder that was split evenly mustn't
+  make a comparison three times as slow. slow/filed.sh tries that on 400,000 folders, and is run by
+  hand.
 
 Checked on every run: a survey's checksum, that a page's fingerprints have no repeats, that its size
 and modification time didn't change while it was read, and that no folder's change time did during

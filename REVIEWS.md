@@ -1,4 +1,6 @@
 # Reviews
+Each review describes the commit that it names. Bugs 1, 3 and 4 and each review's first point for the
+owner have since been mended. The owner accepted bug 2 and the other points as limits.
 
 ## 2027-01-08, of f0494dd
 One bug was found. All of this was run on the built program, on ext4 and tmpfs.
