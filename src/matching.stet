@@ -330,7 +330,7 @@ fn clues_of_arrivals(
     if not surveyed.duplicates.has_look_alike(was) { clues.add(was.identity()) }
     proof in_place_is_right(address, was, before, after, surveyed, candidates)
     if is_in_place(address, was, after, surveyed, candidates) { continue }
-    prove candidates.has(was.identity()) == is_renamed(was, before, after)
+    proof best_clue_is_right(was, before, after, candidates)
     if best_clue(was, candidates) is some(clue)
         and clear_successor(address, clue, surveyed, candidates) is not none {
       clues.add(clue)
