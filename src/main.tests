@@ -6,12 +6,24 @@ import server/scenarios {
 }
 import system { FakeDisk, FakeEnv, FakeStdout }
 import unix { FakeStderr, FileControl, FileInfo, Stderr }
-import ./printouts { lines_under, read_address, read_rules }
+import ./printouts { lines_under, read_address, read_table }
 import ./redirects { Table }
 import ./reshuffles { Folder, Place, Reshuffle, Site }
 
+// Each file's path and contents.
+type Files = List<(Str, [u8])>
+
+// Runs a scene on a machine that has these files, once before/ has been surveyed as `saved`.
+fn with_survey(files: Files, page_count: Int, scene: fn()) {
+  scenarios.run(main, autostart: false, files: files, () => {
+    expect run_command("survey before saved")
+      == CommandResult { stdout: "Surveyed {page_count} pages.\n" }
+    scene()
+  })
+}
+
 fn with_site(scene: fn()) {
-  files: List<(Str, [u8])> = [
+  files: Files = [
     ("kb/index.md", "welcome"),
     ("kb/docs/a.md", "a"),
     ("kb/docs/b.md", "b"),
@@ -135,7 +147,7 @@ test "a wrong command line exits with 2" with scenarios {
 }
 
 test "a backup isn't counted, and is nobody's successor" with scenarios {
-  files: List<(Str, [u8])> = [
+  files: Files = [
     ("before/docs/a.md", "A\n"),
     ("before/docs/b.md", "B\n"),
     ("before/docs/b.md~", "B, a draft\n"),
@@ -147,8 +159,7 @@ test "a backup isn't counted, and is nobody's successor" with scenarios {
     ("after/home.md", "Home, edited\n"),
     ("after/home.md~", "Home\n"),
   ]
-  scenarios.run(main, autostart: false, files: files, () => {
-    expect run_command("survey before saved") == CommandResult { stdout: "Surveyed 3 pages.\n" }
+  with_survey(files, page_count: 3, () => {
     stdout = """
       3 pages surveyed: 1 stayed put, 2 moved, 0 vanished, 0 with several possible successors.
 
@@ -161,19 +172,21 @@ test "a backup isn't counted, and is nobody's successor" with scenarios {
 }
 
 test "a page that left only a backup vanished, and no other name is special" with scenarios {
-  files: List<(Str, [u8])> = [
+  files: Files = [
     ("before/gone.md", "Gone\n"),
     ("before/keep.md", "Keep\n"),
+    ("before/x.bak/p.md", "About p.md\n"),
+    ("before/x.bak/q.bak.md", "About q.bak.md\n"),
+    ("before/x.bak/r.BAK", "About r.BAK\n"),
+    ("before/x.bak/~s.md", "About ~s.md\n"),
     ("after/gone.md.bak", "Gone\n"),
     ("after/keep.md", "Keep\n"),
+    ("after/y~/p.md", "About p.md\n"),
+    ("after/y~/q.bak.md", "About q.bak.md\n"),
+    ("after/y~/r.BAK", "About r.BAK\n"),
+    ("after/y~/~s.md", "About ~s.md\n"),
   ]
-  scenarios.run(main, autostart: false, files: files, () => {
-    for name in ["p.md", "q.bak.md", "r.BAK", "~s.md"] {
-      write_file("before/x.bak/{name}", "About {name}\n")
-      write_file("after/y~/{name}", "About {name}\n")
-    }
-
-    expect run_command("survey before saved") == CommandResult { stdout: "Surveyed 6 pages.\n" }
+  with_survey(files, page_count: 6, () => {
     stdout = """
       6 pages surveyed: 1 stayed put, 4 moved, 1 vanished, 0 with several possible successors.
 
@@ -199,6 +212,12 @@ fn run_main(arguments: Str) -> CommandResult {
     exit_code = main()
     CommandResult { exit_code, stdout: Stdout.out.utf8_lossy(), stderr: Stderr.bytes.utf8_lossy() }
   }
+}
+
+// What was printed has to warn of just those of the site's pages that the table redirects.
+fn expect_warning(printed: Str, served: Table, site: Site) {
+  hidden = site.ids.keys().filter(address => served.resolve(address) != address).sorted()
+  expect lines_under("Redirected,", printed).map(line => read_address(line)) == hidden
 }
 
 table Suffix | text: Str {
@@ -246,18 +265,17 @@ test "nothing that's printed depends on the backups that are lying around" (
 }
 
 test "the table comes with a warning of the pages that it hides" with scenarios {
-  scenarios.run(main, autostart: false, () => {
-    for name in ["x.md", "y z.md"] {
-      for folder in ["before/now", "after/old"] {
-        write_file("{folder}/{name}", "Version 1 of {name}\n")
-      }
-
-      for folder in ["before/next", "after/now"] {
-        write_file("{folder}/{name}", "Version 2 of {name}\n")
-      }
-    }
-
-    expect run_command("survey before saved") == CommandResult { stdout: "Surveyed 4 pages.\n" }
+  files: Files = [
+    ("before/now/x.md", "Version 1 of x.md\n"),
+    ("before/now/y z.md", "Version 1 of y z.md\n"),
+    ("before/next/x.md", "Version 2 of x.md\n"),
+    ("before/next/y z.md", "Version 2 of y z.md\n"),
+    ("after/old/x.md", "Version 1 of x.md\n"),
+    ("after/old/y z.md", "Version 1 of y z.md\n"),
+    ("after/now/x.md", "Version 2 of x.md\n"),
+    ("after/now/y z.md", "Version 2 of y z.md\n"),
+  ]
+  with_survey(files, page_count: 4, () => {
     stderr = """
       4 pages surveyed: 0 stayed put, 4 moved, 0 vanished, 0 with several possible successors.
 
@@ -282,15 +300,12 @@ test "with --table or without, I'm told of just the live pages that are redirect
   tabled = run_main("compare kb saved --table")
   expect reported.exit_code == 0 and tabled.exit_code == 0
 
-  served = Table { rules: Map.of_pairs(read_rules(tabled.stdout.lines().map(line => copy line))) }
-  hidden = after.ids.keys().filter(address => served.resolve(address) != address).sorted()
-  for printed in [reported.stdout, tabled.stderr] {
-    expect lines_under("Redirected,", printed).map(line => read_address(line)) == hidden
-  }
+  served = read_table(tabled.stdout.lines().map(line => copy line))
+  for printed in [reported.stdout, tabled.stderr] { expect_warning(printed, served, after) }
 }
 
 test "pages whose links were mended are found by their lines" with scenarios {
-  files: List<(Str, [u8])> = [
+  files: Files = [
     ("before/docs/a.md", "# A\nA 1\nA 2\nSee /docs/b.md\nFooter\n"),
     ("before/docs/b.md", "# B\nB 1\nFooter\n"),
     ("before/docs/c.md", "# C\n\nC 1\nC 2\nC 3\nSee /docs/a.md\nFooter\n"),
@@ -301,8 +316,7 @@ test "pages whose links were mended are found by their lines" with scenarios {
     ("after/guides/c.md", "# C\n\nC 1\nC 2\nC 3\nSee /guides/a.md\nFooter\n"),
     ("after/guides/the d.md", "D 2\r\n\r\n \tD 1 \r\nFooter\r\n# D"),
   ]
-  scenarios.run(main, autostart: false, files: files, () => {
-    expect run_command("survey before saved") == CommandResult { stdout: "Surveyed 5 pages.\n" }
+  with_survey(files, page_count: 5, () => {
     stdout = """
       5 pages surveyed: 0 stayed put, 4 moved, 1 vanished, 0 with several possible successors.
 
@@ -324,7 +338,7 @@ test "pages whose links were mended are found by their lines" with scenarios {
 }
 
 test "a page isn't found if it's short, half rewritten, a template or a duplicate" with scenarios {
-  files: List<(Str, [u8])> = [
+  files: Files = [
     ("before/half.md", "Half 1\nHalf 2\nHalf 3\nHalf 4\nHalf 5\nHalf 6\n"),
     ("before/most.md", "Most 1\nMost 2\nMost 3\nMost 4\nMost 5\nMost 6\nMost 7\n"),
     ("before/short.md", "Short 1\nShort 2\n"),
@@ -342,8 +356,7 @@ test "a page isn't found if it's short, half rewritten, a template or a duplicat
     ("after/home.md", "Template 1\nTemplate 2\nTemplate 3\nTemplate 4\nHome\n"),
     ("after/twin3.md", "Twin 1\nTwin 2\nTwin 3\nTwin 4\nTwin 5\n"),
   ]
-  scenarios.run(main, autostart: false, files: files, () => {
-    expect run_command("survey before saved") == CommandResult { stdout: "Surveyed 7 pages.\n" }
+  with_survey(files, page_count: 7, () => {
     stdout = """
       7 pages surveyed: 1 stayed put, 1 moved, 5 vanished, 0 with several possible successors.
 
@@ -366,7 +379,7 @@ test "a page isn't found if it's short, half rewritten, a template or a duplicat
 }
 
 test "pages can be merged, forked or replaced by a stub" with scenarios {
-  files: List<(Str, [u8])> = [
+  files: Files = [
     ("before/exact.md", "Exact 1\nExact 2\nExact 3\n"),
     ("before/faq.md", "FAQ 1\nFAQ 2\nFAQ 3\n"),
     ("before/fork.md", "Fork 1\nFork 2\nFork 3\nFork 4\n"),
@@ -384,8 +397,7 @@ test "pages can be merged, forked or replaced by a stub" with scenarios {
     ("after/stub.md", "This page has moved.\n"),
     ("after/stub2.md", "Stub 1\nStub 2\nStub 3\nStub 4\n"),
   ]
-  scenarios.run(main, autostart: false, files: files, () => {
-    expect run_command("survey before saved") == CommandResult { stdout: "Surveyed 7 pages.\n" }
+  with_survey(files, page_count: 7, () => {
     stdout = """
       7 pages surveyed: 2 stayed put, 3 moved, 0 vanished, 2 with several possible successors.
 
@@ -411,7 +423,7 @@ test "pages can be merged, forked or replaced by a stub" with scenarios {
 }
 
 test "the table covers pages that were found by their lines, and doesn't list them" with scenarios {
-  files: List<(Str, [u8])> = [
+  files: Files = [
     ("before/hr/leave.md", "leave 1\nleave 2\nleave 3\nSee /hr/\n"),
     ("before/hr/pay.md", "pay 1\npay 2\npay 3\nSee /hr/\n"),
     ("before/hr/travel.md", "travel 1\ntravel 2\ntravel 3\nSee /hr/\n"),
@@ -424,8 +436,7 @@ test "the table covers pages that were found by their lines, and doesn't list th
     ("after/people/pay.md.bak", "pay 1\npay 2\npay 3\nSee /hr/\n"),
     ("after/hr/index.md", "index 1\nindex 2\nindex 3\nSee /people/\n"),
   ]
-  scenarios.run(main, autostart: false, files: files, () => {
-    expect run_command("survey before saved") == CommandResult { stdout: "Surveyed 5 pages.\n" }
+  with_survey(files, page_count: 5, () => {
     stderr =
       "5 pages surveyed: 1 stayed put, 4 moved, 0 vanished, 0 with several possible successors.\n"
     expect run_command("compare after saved --table")
@@ -434,7 +445,7 @@ test "the table covers pages that were found by their lines, and doesn't list th
 }
 
 test "stubs that were written don't go to the one that wasn't" with scenarios {
-  files: List<(Str, [u8])> = [
+  files: Files = [
     ("before/docs/a.md", "A\n"),
     ("before/docs/b.md", "B\n"),
     ("before/docs/c.md", "C\n"),
@@ -448,8 +459,7 @@ test "stubs that were written don't go to the one that wasn't" with scenarios {
     ("after/guides/leave.md", "Leave\n"),
     ("after/guides/pay.md", "Pay\n"),
   ]
-  scenarios.run(main, autostart: false, files: files, () => {
-    expect run_command("survey before saved") == CommandResult { stdout: "Surveyed 6 pages.\n" }
+  with_survey(files, page_count: 6, () => {
     stdout = """
       6 pages surveyed: 0 stayed put, 4 moved, 0 vanished, 2 with several possible successors.
 
@@ -469,7 +479,7 @@ test "stubs that were written don't go to the one that wasn't" with scenarios {
 }
 
 test "a duplicate only moves by its contents if it has some, and keeps its name" with scenarios {
-  files: List<(Str, [u8])> = [
+  files: Files = [
     ("before/hr/p.md", "Policy\n"),
     ("before/it/p.md", "Policy\n"),
     ("before/legal/policy.md", "Policy\n"),
@@ -483,8 +493,7 @@ test "a duplicate only moves by its contents if it has some, and keeps its name"
     ("after/a/_index.md", ""),
     ("after/c/_index.md", ""),
   ]
-  scenarios.run(main, autostart: false, files: files, () => {
-    expect run_command("survey before saved") == CommandResult { stdout: "Surveyed 7 pages.\n" }
+  with_survey(files, page_count: 7, () => {
     stdout = """
       7 pages surveyed: 2 stayed put, 2 moved, 0 vanished, 3 with several possible successors.
 
@@ -513,7 +522,7 @@ test "a duplicate only moves by its contents if it has some, and keeps its name"
 }
 
 test "a duplicate under another name has displaced no page" with scenarios {
-  files: List<(Str, [u8])> = [
+  files: Files = [
     ("before/x.md", "TODO\n"),
     ("before/y.md", "TODO\n"),
     ("before/home.md", "Home\n"),
@@ -523,8 +532,7 @@ test "a duplicate under another name has displaced no page" with scenarios {
     ("after/old/home.md", "Home\n"),
     ("after/phone.md", "Fax\n"),
   ]
-  scenarios.run(main, autostart: false, files: files, () => {
-    expect run_command("survey before saved") == CommandResult { stdout: "Surveyed 4 pages.\n" }
+  with_survey(files, page_count: 4, () => {
     stdout = """
       4 pages surveyed: 1 stayed put, 1 moved, 0 vanished, 2 with several possible successors.
 
@@ -546,7 +554,7 @@ test "a duplicate under another name has displaced no page" with scenarios {
 const survey_without_lines: [u8] = embed "golden/no-lines.survey"
 
 test "an earlier survey gives the answers that it always did" with scenarios {
-  files: List<(Str, [u8])> = [
+  files: Files = [
     ("before/docs/a.md", "A 1\nA 2\nA 3\nSee /docs/\n"),
     ("before/docs/b.md", "B 1\nB 2\nB 3\n"),
     ("before/home.md", "Home 1\nHome 2\nHome 3\n"),
@@ -556,7 +564,7 @@ test "an earlier survey gives the answers that it always did" with scenarios {
     ("after/about.md", "Home 1\nHome 2\nHome 3\nHome 4\n"),
     ("earlier", survey_without_lines),
   ]
-  scenarios.run(main, autostart: false, files: files, () => {
+  with_survey(files, page_count: 3, () => {
     stdout = """
       3 pages surveyed: 1 stayed put, 1 moved, 1 vanished, 0 with several possible successors.
 
@@ -569,14 +577,14 @@ test "an earlier survey gives the answers that it always did" with scenarios {
       """
     expect run_command("compare after earlier") == CommandResult { stdout }
 
-    expect run_command("survey before saved").exit_code == 0
+    // Today's survey of the same pages has their lines.
     expect run_command("compare after saved").stdout.lines()[0]
       == "3 pages surveyed: 0 stayed put, 2 moved, 0 vanished, 1 with several possible successors."
   })
 }
 
 test "a page that went to a skipped trash has vanished" with scenarios {
-  files: List<(Str, [u8])> = [
+  files: Files = [
     ("before/docs/a.md", "A\n"),
     ("before/docs/b.md", "B\n"),
     ("before/docs/c.md", "C\n"),
@@ -592,8 +600,7 @@ test "a page that went to a skipped trash has vanished" with scenarios {
     ("after/trash/fax.md", "Fax\n"),
     ("after/trashcan/k.md", "K\n"),
   ]
-  scenarios.run(main, autostart: false, files: files, () => {
-    expect run_command("survey before saved") == CommandResult { stdout: "Surveyed 7 pages.\n" }
+  with_survey(files, page_count: 7, () => {
     stdout = """
       5 pages surveyed: 1 stayed put, 3 moved, 1 vanished, 0 with several possible successors.
 
@@ -618,7 +625,7 @@ test "a page that went to a skipped trash has vanished" with scenarios {
 }
 
 test "a line is a page's own if only skipped copies shared it" with scenarios {
-  files: List<(Str, [u8])> = [
+  files: Files = [
     ("before/bins.md", "Bins\n"),
     ("before/hr/leave.md", "leave 1\nleave 2\nleave 3\nSee /hr/\n"),
     ("before/hr/pay.md", "pay 1\npay 2\npay 3\nSee /hr/\n"),
@@ -633,8 +640,7 @@ test "a line is a page's own if only skipped copies shared it" with scenarios {
     ("after/print view/people/pay.md", "Printable\npay 1\npay 2\npay 3\nSee /people/\n"),
     ("after/trash/visa.md", "visa 1\nvisa 2\nvisa 3\nSee /people/\n"),
   ]
-  scenarios.run(main, autostart: false, files: files, () => {
-    expect run_command("survey before saved") == CommandResult { stdout: "Surveyed 7 pages.\n" }
+  with_survey(files, page_count: 7, () => {
     stdout = """
       4 pages surveyed: 0 stayed put, 3 moved, 1 vanished, 0 with several possible successors.
 
@@ -691,9 +697,7 @@ fn fates_in(report: Str) -> List<Text> {
     .flat_map(block => block.lines().map(line => copy line.cut_text(" (a folder's rule").0))
 }
 
-fn table_in(report: Str) -> Table {
-  Table { rules: Map.of_pairs(read_rules(lines_under("Redirects", report))) }
-}
+fn table_in(report: Str) -> Table { read_table(lines_under("Redirects", report)) }
 
 test "other pages fare as if the skipped folders were empty, and no reader is misled" (
   reshuffle: Reshuffle,
@@ -715,8 +719,7 @@ test "other pages fare as if the skipped folders were empty, and no reader is mi
   expect run_main("compare kb rest {skip_options(folders)}") == expected
 
   served = table_in(reported.stdout)
-  hidden = after.ids.keys().filter(address => served.resolve(address) != address).sorted()
-  expect lines_under("Redirected,", reported.stdout).map(line => read_address(line)) == hidden
+  expect_warning(reported.stdout, served, after)
 
   plain = table_in(expected.stdout)
   unmatched = (

@@ -1,5 +1,5 @@
 // Reads back what the program prints, for the tests.
-import ./redirects { Address }
+import ./redirects { Address, Table }
 
 // Reads the lines below a heading, without their indent.
 pub fn lines_under(title: Str, report: Str) -> List<Text> {
@@ -18,3 +18,5 @@ pub fn read_rules(lines: [Text]) -> List<(Address, Address)> {
     else => panic("{line} isn't a rule")
   })
 }
+
+pub fn read_table(lines: [Text]) -> Table { Table { rules: Map.of_pairs(read_rules(lines)) } }
