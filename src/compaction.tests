@@ -1,14 +1,13 @@
+import ./reshuffles { Folder }
+import ./samples { rule_texts }
+
 fn homes_of(moves: [(Str, Str)]) -> Homes {
   var homes = Homes()
   for (from, to) in moves { homes[from.bytes] = to.bytes }
   homes
 }
 
-fn rules_for(moves: [(Str, Str)]) -> List<Text> {
-  smallest_table(homes_of(moves)).rules
-    .map((from, to) => "{from.utf8_lossy()} > {to.utf8_lossy()}")
-    .sorted()
-}
+fn rules_for(moves: [(Str, Str)]) -> List<Text> { rule_texts(smallest_table(homes_of(moves))) }
 
 test "pages that stayed need no rules" {
   expect rules_for([]).is_empty()
@@ -54,22 +53,16 @@ test "two folders can trade places" {
     == ["/a/ > /b/", "/b/ > /a/"]
 }
 
-table Folder | path: Str {
-  top        | "/"
-  a          | "/a/"
-  b          | "/b/"
-  a_b        | "/a/b/"
-}
-
 type Name = w | x | y | b
 
-// Tries every choice of rules for the four folders, and adds one for each page that it gets wrong.
+// Tries every choice of rules for the folders, and adds one for each page that it gets wrong.
 fn fewest_rules(homes: Homes) -> Int {
   var fewest = homes.size
-  for choice in 0..625 {
+  options = Folder.all.size + 1  // A folder is sent to any folder, or has no rule.
+  for choice in 0..options.pow(Folder.all.size) {
     var redirects = Table {}
     for i, folder in Folder.all {
-      if Folder.all.get(choice / 5.pow(i) % 5) is some(target) {
+      if Folder.all.get(choice / options.pow(i) % options) is some(target) {
         redirects.rules[folder.path.bytes] = target.path.bytes
       }
     }

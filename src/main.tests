@@ -13,7 +13,7 @@ pub type Files = List<(Str, [u8])>
 pub fn with_survey(files: Files, page_count: Int, scene: fn()) {
   scenarios.run(main, autostart: false, files: files, () => {
     expect run_command("survey before saved")
-      == CommandResult { stdout: "Surveyed {page_count} pages.\n" }
+      == CommandResult { stdout: "Surveyed {page_count.with_noun("page", "pages")}.\n" }
     scene()
   })
 }

@@ -23,6 +23,10 @@ pub data Place { folder: Folder, name: Name }
 
 pub fn Place.address(self) -> PageAddress { "{@folder.path}{@name.text}".bytes }
 
+pub fn all_places() -> List<Place> {
+  Folder.all.flat_map(folder => Name.all.map(name => Place { folder, name }))
+}
+
 // Boilerplate is the same wherever it's written.
 pub type Wording = original | boilerplate
 
@@ -43,6 +47,7 @@ pub type Step =
   | merge(Place, into: Place, is_in_place: Bool)
   | touch(Place)
   | delete(Place)
+  | reuse_number(deleted: Place, new: Place)
 
 // Which files the disk records a birth for.
 pub type Births = every_file | no_file | even_numbers
@@ -63,17 +68,19 @@ pub data Site {
   clock: Int = 0,
 }
 
-// Returns the site as it was surveyed, and as it is afterward.
-pub fn Reshuffle.play(self) -> (Site, Site) {
-  var before = Site { births: @births }
-  for folder in Folder.all {
-    for name in Name.all {
-      before.take_step(
-        :save_new_file(Place { folder, name }, if name is :y { :boilerplate } else { :original })
-      )
-    }
+// There's a page in every place, and all but those named y are originals.
+pub fn Site.new(births: Births, wording_of_y: Wording) -> Site {
+  var site = Site { births }
+  for place in all_places() {
+    site.take_step(:save_new_file(place, if place.name is :y { wording_of_y } else { :original }))
   }
 
+  site
+}
+
+// Returns the site as it was surveyed, and as it is afterward.
+pub fn Reshuffle.play(self) -> (Site, Site) {
+  var before = Site(@births, wording_of_y: :boilerplate)
   for step in @earlier { before.take_step(step) }
   var after = copy before
   for step in @later { after.take_step(step) }
@@ -104,7 +111,7 @@ pub fn Site.write_to_disk(self) {
   }
 }
 
-fn Site.take_step(edit self, step: Step) {
+pub fn Site.take_step(edit self, step: Step) {
   @clock += 1
   match step {
     :move_folder(from, to) => {
@@ -150,6 +157,9 @@ fn Site.take_step(edit self, step: Step) {
     }
     :touch(place) => if @ids.get(place.address()) is some(id) { @files[id].modified = @clock }
     :delete(place) => _ = @ids.swap_remove(place.address())
+    :reuse_number(deleted, new) => if @ids.swap_remove(deleted.address()) is some(id) {
+      @create_numbered(new.address(), @written(:original), @files[id].number.inode)
+    }
   }
 }
 
@@ -182,7 +192,10 @@ fn Site.create(edit self, address: PageAddress, text: Str) {
   _ = @ids.swap_remove(address)
   var inode = 1
   while @ids.any((_, id) => @files[id].number.inode == inode) { inode += 1 }
+  @create_numbered(address, text, inode)
+}
 
+fn Site.create_numbered(edit self, address: PageAddress, text: Str, inode: Int) {
   @clock += 1
   has_birth = @births is :every_file or (@births is :even_numbers and inode % 2 == 0)
   @ids[address] = @files.size

@@ -1,7 +1,8 @@
-// Made-up pages for the tests.
+// Made-up pages for the tests, and a short way to write the rules that they expect.
 import sha256
 import ./lines { lines_of }
 import ./pages { FileNumber, Page, Pages }
+import ./redirects { Table }
 
 // A file that was born at a time of its own.
 pub fn file(inode: Int, text: Str) -> Page {
@@ -36,4 +37,8 @@ pub fn tree(files: [(Str, Page)]) -> Pages {
   var pages = Pages()
   for (address, page) in files { pages[address.bytes] = page }
   pages
+}
+
+pub fn rule_texts(redirects: Table) -> List<Text> {
+  redirects.rules.map((from, to) => "{from.utf8_lossy()} > {to.utf8_lossy()}").sorted()
 }

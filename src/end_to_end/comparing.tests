@@ -38,6 +38,45 @@ test "a comparison prints the report, or the table alone" with scenarios {
   })
 }
 
+test "hidden files and odd names are pages, and version control's files aren't" with scenarios {
+  files: Files = [
+    ("before/.hg/store", "History\n"),
+    ("before/q&a 100%/a.md", "A\n"),
+    ("before/q&a 100%/.hidden", "Hidden\n"),
+    ("before/q&a 100%/form.md", "Form\n"),
+    ("before/why?#1.md", "Why\n"),
+    ("before/draft.md", "Draft\n"),
+    ("before/final.md", "Final\n"),
+    ("after/.hg/store", "A\n"),
+    ("after/faq/a.md", "A\n"),
+    ("after/faq/.hidden", "Hidden\n"),
+    ("after/faq/form.md", "Form\n"),
+    ("after/hr/form.md", "Form\n"),
+    ("after/café.md", "Why\n"),
+    ("after/final.md", "Draft\n"),
+  ]
+  with_survey(files, page_count: 6, () => {
+    stdout = """
+      6 pages surveyed: 0 stayed put, 4 moved, 1 vanished, 1 with several possible successors.
+
+      Redirects (the longest matching prefix wins):
+        /draft.md -> /final.md
+        /q&a%20100%25/ -> /faq/
+        /why%3F%231.md -> /café.md
+
+      Vanished:
+        /final.md (another page took its address)
+
+      Several possible successors:
+        /q&a%20100%25/form.md (a folder's rule takes it to /faq/form.md)
+          may be /faq/form.md
+          may be /hr/form.md
+
+      """
+    expect run_command("compare after saved") == CommandResult { stdout }
+  })
+}
+
 test "a comparison prints nothing without a sound survey and a folder" with scenarios {
   with_site(() => {
     survey_and_reshuffle()

@@ -111,6 +111,58 @@ test "a line is a page's own if only skipped copies shared it" with scenarios {
   })
 }
 
+test "the table makes exceptions for a skipped page and for a chain of rules" with scenarios {
+  files: Files = [
+    ("before/docs/trash/t.md", "Trashed\n"),
+    ("before/docs/x.md", "About x\n"),
+    ("before/docs/y.md", "About y\n"),
+    ("before/docs/z.md", "About z\n"),
+    ("before/next/a.md", "About a\n"),
+    ("before/next/b.md", "About b\n"),
+    ("before/next/c.md", "About c\n"),
+    ("before/next/fax.md", "Fax\n"),
+    ("before/next/index.md", "Next index\n"),
+    ("before/now/index.md", "About index\n"),
+    ("before/now/p.md", "About p\n"),
+    ("before/now/q.md", "About q\n"),
+    ("before/now/r.md", "About r\n"),
+    ("before/now/s.md", "About s\n"),
+    ("after/docs/trash/t.md", "Trashed\n"),
+    ("after/guides/x.md", "About x\n"),
+    ("after/guides/y.md", "About y\n"),
+    ("after/guides/z.md", "About z\n"),
+    ("after/now/a.md", "About a\n"),
+    ("after/now/b.md", "About b\n"),
+    ("after/now/c.md", "About c\n"),
+    ("after/old/index.md", "About index\n"),
+    ("after/old/p.md", "About p\n"),
+    ("after/old/q.md", "About q\n"),
+    ("after/old/r.md", "About r\n"),
+    ("after/old/s.md", "About s\n"),
+  ]
+  with_survey(files, page_count: 14, () => {
+    stdout = """
+      13 pages surveyed: 0 stayed put, 11 moved, 2 vanished, 0 with several possible successors.
+
+      Redirects (the longest matching prefix wins):
+        /docs/ -> /guides/
+        /docs/trash/t.md stays
+        /next/ -> /now/
+        /next/index.md stays
+        /now/ -> /old/
+        /now/a.md stays
+        /now/b.md stays
+        /now/c.md stays
+
+      Vanished:
+        /next/fax.md
+        /next/index.md
+
+      """
+    expect run_command("compare after saved --skip /docs/trash/") == CommandResult { stdout }
+  })
+}
+
 test "other pages fare as if the skipped folders were empty, and no reader is misled" (
   reshuffle: Reshuffle,
   folders: [Subfolder; 2],

@@ -1,14 +1,26 @@
 // What `survey` saves, and when it refuses.
 import io
 import server/scenarios {
-  CommandResult, check_all_or_nothing, check_concurrent, read_file, read_file_bytes, run_command,
-  write_file,
+  CommandResult, check_all_or_nothing, check_concurrent, main_host, read_file, read_file_bytes,
+  run_command, write_file,
 }
 import system { FakeDisk }
 import unix { FileControl, FileInfo }
-import ../main { refused, run_main, with_site }
+import ../main { Files, refused, run_main, with_site, with_survey }
 import ../scanning
 import ../survey
+
+fn files_on_disk() -> Map<Text, List<u8>> {
+  var files = Map<Text, List<u8>>()
+  main_host().edit_disk(disk => files = disk.files)
+  files
+}
+
+fn time_taken<E>(work: fn() fails E) -> Duration {
+  started = Clock.monotonic()
+  work()
+  Clock.monotonic() - started
+}
 
 test "a survey records every page" with scenarios {
   with_site(() => {
@@ -42,10 +54,17 @@ test "a survey replaces nothing, and stays out of the knowledge base" with scena
   })
 }
 
-fn time_taken<E>(work: fn() fails E) -> Duration {
-  started = Clock.monotonic()
-  work()
-  Clock.monotonic() - started
+test "a refused command leaves the earlier survey as it was, and creates no file" with scenarios {
+  files: Files = [("before/draft.md", "Draft\n"), ("after/faq/a.md", "A\n")]
+  with_survey(files, page_count: 1, () => {
+    earlier = files_on_disk()
+    expect run_command("survey after saved")
+      == refused(`"saved" already exists, and a survey never replaces a file`)
+    expect run_command("survey after after/faq/saved")
+      == refused(`"after/faq/saved" is inside the knowledge base, so choose a place outside it`)
+    expect run_command("compare after before/draft.md") == refused("this isn't a survey")
+    expect earlier.size == 3 and files_on_disk() == earlier
+  })
 }
 
 // A fake disk takes time to read and save, which mustn't pass for the wait.
