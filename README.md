@@ -234,7 +234,7 @@ Only tested:
   version, and save one whole or not at all.
 - That each command takes under a minute on 100,000 pages that were all moved and edited, and under
   30 s on 365 hard-linked snapshots of 500 MB. A few edits in a folder that was split evenly mustn't
-  make a comparison three times as slow. slow/filed.sh tries that on 400,000 folders, and is run by
+  make a comparison three times as slow. slow/few_edits_stay_fast.sh tries that on 400,000 folders, and is run by
   hand.
 
 Checked on every run: a survey's checksum, that a page's fingerprints have no repeats, that its size

@@ -6,16 +6,12 @@ pages in each of the 200 folders.
 """
 import os
 import shutil
-import subprocess
 import sys
 from pathlib import Path
 
+from harness import read_rules, resolve, run
+
 PER_FOLDER = int(sys.argv[1]) if len(sys.argv) > 1 else 100
-
-
-def run(*arguments):
-    command = [os.environ["PROGRAM"], *arguments]
-    return subprocess.run(command, check=True, capture_output=True, text=True)
 
 
 def on_disk(address):
@@ -37,12 +33,6 @@ def move(old, new, by_copying=False):
     for address, home in homes.items():
         if home == old or (old.endswith("/") and home.startswith(old)):
             homes[address] = new + home[len(old):]
-
-
-def resolve(address):
-    matching = [p for p in rules if p == address or (p.endswith("/") and address.startswith(p))]
-    prefix = max(matching, key=len, default=None)
-    return address if prefix is None else rules[prefix] + address[len(prefix):]
 
 
 homes = {}
@@ -71,7 +61,7 @@ move("/swap/", "/team3/")
 move("/team4/topic0/page0.md", "/welcome.md")
 
 tabled = run("compare", "kb", "saved", "--table")
-rules = dict(line.split("\t") for line in tabled.stdout.splitlines())
+rules = read_rules(tabled.stdout)
 assert rules == {
     "/team0/": "/engineering/",
     "/team0/topic3/": "/archive/",
@@ -82,7 +72,7 @@ assert rules == {
     "/team4/topic0/page0.md": "/welcome.md",
 }, rules
 for address, home in homes.items():
-    assert resolve(address) == home, address
+    assert resolve(address, rules) == home, address
 
 report = run("compare", "kb", "saved").stdout
 assert report.split("Vanished:\n")[1].split("\n\n")[0].split() == deleted

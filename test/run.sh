@@ -2,11 +2,7 @@
 # Runs the built program, $PROGRAM, on a real disk. It starts in an empty folder.
 set -eu
 
-mkdir -p kb/docs
-echo a > kb/docs/a.md
-mkfifo kb/pipe
-ln -s kb site
-test "$("$PROGRAM" survey site saved)" = "Surveyed 1 page."
+start=$PWD
 
 # Starts a new case in a folder of its own.
 begin() {
@@ -15,16 +11,35 @@ begin() {
   cd "$start/$name/kb"
 }
 
+fail_case() { echo "in the case $name"; exit 1; }
+
 survey() { "$PROGRAM" survey . ../saved > /dev/null; }
 
 # The report, less its summary, has to be what's on standard input. Any arguments are options.
 expect_report() {
   "$PROGRAM" compare . ../saved "$@" > ../report
   tail -n +3 ../report > ../details
-  diff - ../details || { echo "in the case $name"; exit 1; }
+  diff - ../details || fail_case
 }
 
-start=$PWD
+# Nothing of a file or a folder can change without its change time doing so.
+snapshot() { find . -printf '%p %y %i %m %s %T@ %C@\n' | sort; }
+
+# A survey that's to be saved as $1 has to fail, with $2 in its message.
+expect_refusal() {
+  status=0
+  "$PROGRAM" survey . "$1" 2> ../error || status=$?
+  { [ $status = 1 ] && grep -q "$2" ../error; } || { echo "$1 wasn't refused: $2"; exit 1; }
+}
+
+# The folder is named by a link to it, and a pipe isn't a page.
+begin linked-folder-with-a-pipe
+mkdir docs
+echo a > docs/a.md
+mkfifo pipe
+cd ..
+ln -s kb site
+test "$("$PROGRAM" survey site saved)" = "Surveyed 1 page." || fail_case
 
 # ext4 gives the new file the deleted one's number at once.
 begin reused-number
@@ -180,15 +195,6 @@ Moved and edited:
   /docs/b.md -> /guides/b.md (3 of 4 lines)
 END
 done
-
-# Nothing of a file or a folder can change without its change time doing so.
-snapshot() { find . -printf '%p %y %i %m %s %T@ %C@\n' | sort; }
-
-expect_refusal() {
-  status=0
-  "$PROGRAM" survey . "$1" 2> ../error || status=$?
-  { [ $status = 1 ] && grep -q "$2" ../error; } || { echo "$1 wasn't refused: $2"; exit 1; }
-}
 
 begin never-changed
 mkdir docs

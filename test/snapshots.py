@@ -6,10 +6,11 @@ Reading a file again for each of its names would take minutes.
 import os
 import subprocess
 
+from harness import run
 
-def run(*arguments):
-    command = [os.environ["PROGRAM"], *arguments]
-    return subprocess.run(command, check=True, capture_output=True, text=True, timeout=30).stdout
+
+def output_in_time(*arguments):
+    return run(*arguments, timeout=30).stdout
 
 
 def all_stayed(count):
@@ -25,11 +26,11 @@ for number in range(50):
     with open(f"kb/media/{number}.pdf", "w") as file:
         file.write(f"File {number}")
         file.truncate(10_000_000)
-run("survey", "kb", "saved")
+output_in_time("survey", "kb", "saved")
 
 for day in range(365):
     subprocess.run(["cp", "-al", "kb/media", f"kb/.snapshots/{day}"], check=True)
-assert run("compare", "kb", "saved", "--skip", "/.snapshots/") == all_stayed("50")
-assert run("compare", "kb", "saved") == all_stayed("50")
-assert run("survey", "kb", "whole") == "Surveyed 18,300 pages.\n"
-assert run("compare", "kb", "whole") == all_stayed("18,300")
+assert output_in_time("compare", "kb", "saved", "--skip", "/.snapshots/") == all_stayed("50")
+assert output_in_time("compare", "kb", "saved") == all_stayed("50")
+assert output_in_time("survey", "kb", "whole") == "Surveyed 18,300 pages.\n"
+assert output_in_time("compare", "kb", "whole") == all_stayed("18,300")

@@ -3,18 +3,14 @@
 
 Work that grew with the number of pairs of pages would take hours.
 """
-import os
-import subprocess
 from pathlib import Path
 
+from harness import run
+
+MOST_SECONDS = 60
 PAGES = [(f"topic{number // 1000}", f"page{number}.md") for number in range(100_000)]
 TEMPLATE = "".join(f"Line {number} of the template\n" for number in range(10))
 HANDBOOK = [f"Rule {number} of the handbook\n" for number in range(30_000)]
-
-
-def run(*arguments):
-    command = [os.environ["PROGRAM"], *arguments]
-    return subprocess.run(command, check=True, capture_output=True, text=True, timeout=60).stdout
 
 
 def write_site(top, folder, footer):
@@ -29,13 +25,13 @@ def write_site(top, folder, footer):
 
 
 write_site("before", "docs", footer="")
-assert run("survey", "before", "saved") == "Surveyed 100,001 pages.\n"
+assert run("survey", "before", "saved", timeout=MOST_SECONDS).stdout == "Surveyed 100,001 pages.\n"
 
 # Every page now quotes one long page, though too little of it to keep its text.
 write_site("after", "guides", footer="".join(HANDBOOK[:3]))
 moves = {f"{topic}/{name}": "29 of 30" for topic, name in PAGES}
 moves["handbook.md"] = "30000 of 30001"
-assert run("compare", "after", "saved") == (
+assert run("compare", "after", "saved", timeout=MOST_SECONDS).stdout == (
     "100,001 pages surveyed: 0 stayed put, 100,001 moved, 0 vanished, "
     "0 with several possible successors.\n"
     "\nRedirects (the longest matching prefix wins):\n  /docs/ -> /guides/\n"
@@ -47,7 +43,7 @@ assert run("compare", "after", "saved") == (
 topics = tuple(f"topic{number}/" for number in range(10))
 options = [f"--skip=/{folder}/{topic}" for folder in ("docs", "guides") for topic in topics]
 rest = sorted(page for page in moves if not page.startswith(topics))
-assert run("compare", "after", "saved", *options) == (
+assert run("compare", "after", "saved", *options, timeout=MOST_SECONDS).stdout == (
     "90,001 pages surveyed: 0 stayed put, 90,001 moved, 0 vanished, "
     "0 with several possible successors.\n"
     "\nRedirects (the longest matching prefix wins):\n  /docs/ -> /guides/\n"

@@ -5,9 +5,9 @@ That mustn't make a comparison much slower, wherever the batches are, and howeve
 have no home and so might be misled too.
 """
 import os
-import resource
-import subprocess
 from pathlib import Path
+
+from harness import read_rules, resolve, run
 
 BATCHES = range(150)
 BATCH_SIZE = 200
@@ -15,23 +15,9 @@ LAYOUTS = ["archive/{}", "archive/{}/tickets", "tickets/filed/{}", "year{}", "no
 NOTES = ["links.md", "notes.md"]
 
 
-def run(*arguments):
-    """Returns what the program printed, and the processor time that it took."""
-    started = sum(resource.getrusage(resource.RUSAGE_CHILDREN)[:2])
-    command = [os.environ["PROGRAM"], *arguments]
-    printed = subprocess.run(command, check=True, capture_output=True, text=True).stdout
-    return printed, sum(resource.getrusage(resource.RUSAGE_CHILDREN)[:2]) - started
-
-
 def write(path, text=None):
     Path(path).parent.mkdir(parents=True, exist_ok=True)
     Path(path).write_text(text or path)
-
-
-def resolve(address, rules):
-    prefixes = [address[: at + 1] for at, char in enumerate(address) if char == "/"] + [address]
-    prefix = max((prefix for prefix in prefixes if prefix in rules), key=len, default="")
-    return rules.get(prefix, "") + address[len(prefix) :]
 
 
 for batch in BATCHES:
@@ -55,15 +41,17 @@ for layout in LAYOUTS:
     homes = {batch: f"after/{layout.format(batch)}" for batch in BATCHES}
     for batch, home in homes.items():
         os.renames(f"batches/{batch}", home)
-    _, plain_time = run("compare", "after", "saved", "--table", "--skip", "/print/")
+    plain = run("compare", "after", "saved", "--table", "--skip", "/print/")
 
     strangers = [f"{home}/{batch}/{name}" for batch, home in homes.items() for name in NOTES]
     for path in strangers:
         write(path)
-    table, time = run("compare", "after", "saved", "--table", "--skip", "/print/")
-    assert time < 3 * plain_time, f"in {layout}, {plain_time:.1f} s became {time:.1f} s"
+    tabled = run("compare", "after", "saved", "--table", "--skip", "/print/")
+    assert tabled.seconds < 3 * plain.seconds, (
+        f"in {layout}, {plain.seconds:.1f} s became {tabled.seconds:.1f} s"
+    )
 
-    rules = dict(line.split("\t") for line in table.splitlines())
+    rules = read_rules(tabled.stdout)
     for address in (f"/tickets/{batch}/{name}" for batch in homes for name in NOTES):
         assert not os.path.exists(f"after{resolve(address, rules)}"), address
 

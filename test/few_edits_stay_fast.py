@@ -6,23 +6,16 @@ pages. Making the whole table again for each batch would take many times as long
 number of batches and their size.
 """
 import os
-import resource
 import subprocess
 import sys
 from pathlib import Path
+
+from harness import read_rules, run
 
 BATCHES, BATCH_SIZE = map(int, sys.argv[1:] or (200, 500))
 TICKETS = range(BATCHES * BATCH_SIZE)
 ANNOTATED = TICKETS[:: BATCH_SIZE // 2]
 NOTES = ["links.md", "notes.md"]
-
-
-def run(*arguments):
-    """Returns what the program printed, and the processor time that it took."""
-    started = sum(resource.getrusage(resource.RUSAGE_CHILDREN)[:2])
-    command = [os.environ["PROGRAM"], *arguments]
-    ended = subprocess.run(command, check=True, capture_output=True, text=True)
-    return ended, sum(resource.getrusage(resource.RUSAGE_CHILDREN)[:2]) - started
 
 
 def home(ticket):
@@ -37,11 +30,11 @@ run("survey", "kb", "saved")
 
 for ticket in TICKETS:
     os.renames(f"kb/tickets/{ticket}", f"kb{home(ticket)}".rstrip("/"))
-_, unedited_time = run("compare", "kb", "saved", "--table")
+unedited = run("compare", "kb", "saved", "--table")
 
 edited = [f"kb{home(ticket)}{name}" for ticket in ANNOTATED for name in NOTES]
 subprocess.run(["sed", "-i", "s,/tickets/,/archive/,", *edited], check=True)
-tabled, edited_time = run("compare", "kb", "saved", "--table")
+tabled = run("compare", "kb", "saved", "--table")
 
 rules = {"/tickets/": "/archive/0/"}
 for ticket in TICKETS[BATCH_SIZE:]:
@@ -49,6 +42,8 @@ for ticket in TICKETS[BATCH_SIZE:]:
 for ticket in ANNOTATED:
     for name in NOTES if ticket < BATCH_SIZE else [""]:
         rules[f"/tickets/{ticket}/{name}"] = f"/tickets/{ticket}/{name}"
-assert dict(line.split("\t") for line in tabled.stdout.splitlines()) == rules
+assert read_rules(tabled.stdout) == rules
 assert f"{len(TICKETS):,} moved, {len(edited):,} vanished" in tabled.stderr
-assert edited_time < 3 * unedited_time, f"{unedited_time:.1f} s became {edited_time:.1f} s"
+assert tabled.seconds < 3 * unedited.seconds, (
+    f"{unedited.seconds:.1f} s became {tabled.seconds:.1f} s"
+)
