@@ -4,8 +4,8 @@
 // folder to be replaced by the one that it went to. A subfolder votes in the same way for each of
 // its own winners. Whichever of them it inherits, it needs its fewest rules, and anything else
 // costs it exactly one more, so counting votes is counting the rules that are saved.
-import ./outline { Outline, folders_above, split_last_name }
-import ./redirects { Address, PageAddress, Table }
+import ./outline { Outline }
+import ./redirects { Address, PageAddress, Table, folders_above, split_last_name }
 
 // Where each page has to be sent. One that mustn't be redirected is its own home.
 pub type Homes = Map<PageAddress, PageAddress>

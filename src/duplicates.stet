@@ -1,6 +1,6 @@
 // Finds what several surveyed pages had in common, since that can't tell one from another.
 import ./pages { Contents, Page, Pages }
-import ./redirects { PageAddress }
+import ./redirects { PageAddress, split_last_name }
 import ./successors { is_look_alike, name_in, were_shared }
 
 pub type Duplicates { contents: Set<Contents>, contents_and_times: Set<(Contents, i128)> }
@@ -36,7 +36,8 @@ pub fn Duplicates.cast_doubt(self, contents: Contents, from: PageAddress, to: Pa
 fn name_of(address: PageAddress) -> [u8] {
   claim result == name_in(address)
 
-  address.cut_last('/').1 else panic("an address begins with a slash")
+  (_, name) = split_last_name(address) else panic("an address begins with a slash")
+  name
 }
 
 // Returns the keys that more than one page has.

@@ -4,8 +4,8 @@
 // others, and that can go on for hundreds of rounds. So a round only follows the routes that the
 // last one changed, and only into the folders where they could still meet a page or a rule.
 import ./compaction { Election, Homes }
-import ./outline { Outline, folders_above }
-import ./redirects { Address, PageAddress, most_redirects }
+import ./outline { Outline }
+import ./redirects { Address, PageAddress, folders_above, most_redirects }
 
 // The addresses that a browser is sent to, in order. If it isn't redirected, that's just its own.
 type Route = List<Address>

@@ -11,10 +11,11 @@ import ./successors {
   is_still_at, is_unedited, is_own_file, is_successor,
 }
 
+// The report lists the ambiguous pages under "Several possible successors".
 pub type Fate =
   | stayed
   | moved(to: PageAddress)
-  | unsure(Clue)  // It may be any of this clue's candidates, or a new file at its old address.
+  | ambiguous(Clue)  // It may be any of this clue's candidates, or a new file at its old address.
   | vanished
 
 // For each clue, the present pages that a missing page with that clue may have become.
@@ -43,7 +44,7 @@ pub spec fn is_justified(fate: Fate, address: PageAddress, was: Page, after: Pag
   match fate {
     :stayed => after.has(address)
     :moved(to) => not is_in_place and after.get(to) is some(now) and is_evidently(was, now)
-    :unsure(clue) => not is_in_place and has_clue(was, clue)
+    :ambiguous(clue) => not is_in_place and has_clue(was, clue)
     :vanished => not is_in_place
   }
 }
@@ -77,7 +78,7 @@ pub spec fn is_right_by_lines(
     :stayed | :vanished => false
     :moved(to) => not after.has(address)
       and every other: PageAddress { keeps_text(other, address, before, after) == (other == to) }
-    :unsure(clue) => candidates.get(clue) is some(group)
+    :ambiguous(clue) => candidates.get(clue) is some(group)
       and group.size >= (if after.has(address) { 1 } else { 2 })
       and every to: PageAddress { group.has(to) == keeps_text(to, address, before, after) }
   }
@@ -99,7 +100,7 @@ pub spec fn is_right_by_tracing(
     :stayed => may_be_rewritten and not has_successor(was, before, after)
     :vanished => not may_be_rewritten and not has_successor(was, before, after)
     :moved(to) => not may_be_rewritten and is_clear_successor(to, address, was, before, after)
-    :unsure(clue) => candidates.get(clue) is some(group)
+    :ambiguous(clue) => candidates.get(clue) is some(group)
       and group.size >= 1
       and (group.size >= 2
         or may_be_rewritten
@@ -214,7 +215,7 @@ fn is_untraced(fate: Fate, was: Page, occupant: read Page?) -> Bool {
   match fate {
     :stayed => occupant?.identity() != was.identity() and occupant?.contents != was.contents
     :vanished => true
-    :moved(_) | :unsure(_) => false
+    :moved(_) | :ambiguous(_) => false
   }
 }
 
@@ -231,7 +232,7 @@ fn Findings.settle_by_lines(edit self, address: PageAddress, keepers: Keepers, a
     @fates[address] = :moved(to)
     @edited[address] = keepers[to]
   } else {
-    @fates[address] = :unsure(:own_lines(address))
+    @fates[address] = :ambiguous(:own_lines(address))
     @candidates[:own_lines(address)] = Set.of(keepers.keys())
   }
 }
@@ -375,11 +376,11 @@ fn fate_of(
 
   proof best_clue_is_right(was, before, after, candidates)
   clue = best_clue(was, candidates) else return if may_be_rewritten { :stayed } else { :vanished }
-  if may_be_rewritten { return :unsure(clue) }
+  if may_be_rewritten { return :ambiguous(clue) }
   if clear_successor(address, clue, surveyed, candidates) is some(to) {
     :moved(to)
   } else {
-    :unsure(clue)
+    :ambiguous(clue)
   }
 }
 

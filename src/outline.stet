@@ -1,5 +1,5 @@
 // Some pages and the folders above them, as a tree that can be walked from any folder down.
-import ./redirects { Address, PageAddress }
+import ./redirects { PageAddress, split_last_name }
 
 // The names in each folder. There can be millions, so they're borrowed.
 pub type Outline { names: Map<[u8], Set<[u8]>> }
@@ -33,20 +33,4 @@ pub fn Outline.shared_names(
   theirs = other.names.get(other_folder) else return []
   fewer = if ours.size < theirs.size { ours } else { theirs }
   fewer.filter_map(name => if ours.has(name) and theirs.has(name) { copy name } else { none })
-}
-
-// Splits /a/b into /a/ and b, and /a/b/ into /a/ and b/. Returns none for the top folder.
-pub fn split_last_name(address: [u8]) -> ([u8], [u8])? {
-  slash = try address[..address.size - 1].find_last('/')
-  (address[..slash + 1], address[slash + 1..])
-}
-
-pub fn folders_above(address: [u8]) -> List<Address> {
-  var folders = List<Address>(), below = address
-  while split_last_name(below) is some((folder, _)) {
-    folders.push(folder)
-    below = folder
-  }
-
-  folders
 }

@@ -224,7 +224,7 @@ pub fn make_plan(before: Pages, after: Pages, skipped: Skipped = Skipped {}) -> 
 }
 
 spec fn is_possible_successor(successor: PageAddress, fate: Fate, findings: Findings) -> Bool {
-  fate is :unsure(clue) and findings.candidates.get(clue) is some(group) and group.has(successor)
+  fate is :ambiguous(clue) and findings.candidates.get(clue) is some(group) and group.has(successor)
 }
 
 spec fn may_have_become(to: PageAddress, address: PageAddress, findings: Findings) -> Bool {
@@ -363,5 +363,5 @@ fn misleads(
     return now.identity() != was.identity() and now.contents != was.contents
   }
 
-  not (findings.fates[address] is :unsure(clue) and findings.candidates[clue].has(destination))
+  not (findings.fates[address] is :ambiguous(clue) and findings.candidates[clue].has(destination))
 }

@@ -1,9 +1,25 @@
-// A table of redirects, and what it means.
+// Addresses, a table of redirects between them, and what that table means.
 
 // A path from the top of the knowledge base, such as /guides/setup.md. It's bytes, since a name on
 // Linux needn't be text. A folder's address ends in a slash, and a page's doesn't.
 pub type Address = List<u8>
 pub type PageAddress = Address where it.size > 1 and it[0] == '/' and it[it.size - 1] != '/'
+
+// Splits /a/b into /a/ and b, and /a/b/ into /a/ and b/. Returns none for the top folder.
+pub fn split_last_name(address: [u8]) -> ([u8], [u8])? {
+  slash = try address[..address.size - 1].find_last('/')
+  (address[..slash + 1], address[slash + 1..])
+}
+
+pub fn folders_above(address: [u8]) -> List<Address> {
+  var folders = List<Address>(), below = address
+  while split_last_name(below) is some((folder, _)) {
+    folders.push(folder)
+    below = folder
+  }
+
+  folders
+}
 
 // Each rule replaces the leading part of an address that is its key with its value.
 pub data Table { rules: Map<Address, Address> = Map() }

@@ -20,17 +20,17 @@ fn summary(plan: Plan) -> Text {
   stayed = fates.count(fate => fate is :stayed)
   moved = fates.count(fate => fate is :moved(_))
   vanished = fates.count(fate => fate is :vanished)
-  unsure = fates.count(fate => fate is :unsure(_))
+  ambiguous = fates.count(fate => fate is :ambiguous(_))
   "{fates.size.with_noun("page", "pages")} surveyed: {stayed.with_commas()} stayed put, "
     + "{moved.with_commas()} moved, {vanished.with_commas()} vanished, "
-    + "{unsure.with_commas()} with several possible successors."
+    + "{ambiguous.with_commas()} with several possible successors."
 }
 
 pub fn full_text(plan: Plan, after: Pages) -> Text {
   "{summary(plan)}\n"
     + section("Redirects (the longest matching prefix wins)", rule_lines(plan.redirects))
     + section("Vanished", vanished_lines(plan, after))
-    + section("Several possible successors", unsure_lines(plan, after))
+    + section("Several possible successors", ambiguous_lines(plan, after))
     + hidden_section(plan, after)
     + section("Moved and edited", edited_lines(plan.findings))
 }
@@ -80,15 +80,15 @@ fn vanished_lines(plan: Plan, after: Pages) -> List<Text> {
 // take a million lines.
 data Group { pages: List<PageAddress>, successors: List<PageAddress> }
 
-fn unsure_groups(findings: Findings) -> List<Group> {
+fn ambiguous_groups(findings: Findings) -> List<Group> {
   claim every address, fate in findings.fates {
-    (fate is :unsure(_)) == any group in result { group.pages.has(address) }
+    (fate is :ambiguous(_)) == any group in result { group.pages.has(address) }
   }
 
   // A page is listed with all of its possible successors, and no others.
   claim every group in result {
     every address in group.pages {
-      findings.fates.get(address) is some(:unsure(clue))
+      findings.fates.get(address) is some(:ambiguous(clue))
         and findings.candidates.get(clue) is some(candidates)
         and every to: PageAddress { group.successors.has(to) == candidates.has(to) }
     }
@@ -98,16 +98,16 @@ fn unsure_groups(findings: Findings) -> List<Group> {
   addresses = findings.fates.keys().sorted()
   for at, address in addresses {
     invariant every clue, pages in by_clue {
-      every page in pages { findings.fates.get(page) == some(Fate.unsure(clue)) }
+      every page in pages { findings.fates.get(page) == some(Fate.ambiguous(clue)) }
     }
 
     invariant every page in addresses[..at] {
-      if findings.fates.get(page) is some(:unsure(clue)) {
+      if findings.fates.get(page) is some(:ambiguous(clue)) {
         by_clue.get(clue) is some(pages) and pages.has(page)
       }
     }
 
-    if findings.fates[address] is :unsure(clue) { by_clue.get_or_insert(clue, []).push(address) }
+    if findings.fates[address] is :ambiguous(clue) { by_clue.get_or_insert(clue, []).push(address) }
   }
 
   by_clue.map((clue, pages) => Group {
@@ -116,14 +116,14 @@ fn unsure_groups(findings: Findings) -> List<Group> {
   })
 }
 
-fn unsure_lines(plan: Plan, after: Pages) -> List<Text> {
-  unsure_groups(plan.findings).flat_map(
-    group => group.pages.map(address => unsure_line(address, plan.redirects, after))
+fn ambiguous_lines(plan: Plan, after: Pages) -> List<Text> {
+  ambiguous_groups(plan.findings).flat_map(
+    group => group.pages.map(address => ambiguous_line(address, plan.redirects, after))
       + group.successors.map(successor => "  may be {escaped(successor)}")
   )
 }
 
-fn unsure_line(address: PageAddress, redirects: Table, after: Pages) -> Text {
+fn ambiguous_line(address: PageAddress, redirects: Table, after: Pages) -> Text {
   if after.has(address) { return "{escaped(address)} (a different file is there now)" }
   destination = redirects.resolve(address)
   if not after.has(destination) { return escaped(address) }

@@ -215,7 +215,7 @@ test "the whole plan can be read back from the report and the table" (reshuffle:
   var stayed = 0, moved = 0
   var vanished = List<Address>()
   var hidden = List<Address>()
-  var unsure = List<(Address, List<Address>)>()
+  var ambiguous = List<(Address, List<Address>)>()
   for address, fate in made.findings.fates {
     match fate {
       :stayed => stayed += 1
@@ -224,15 +224,16 @@ test "the whole plan can be read back from the report and the table" (reshuffle:
         if after.has(address) { hidden.push(address) }
       }
       :vanished => vanished.push(address)
-      :unsure(clue) => unsure.push((address, made.findings.candidates[clue].map(to => to).sorted()))
+      :ambiguous(clue) =>
+        ambiguous.push((address, made.findings.candidates[clue].map(to => to).sorted()))
     }
   }
 
   report = full_text(made, after)
   expect report.lines()[0].words().filter_map(word => word.to_int())
-    == [before.ids.size, stayed, moved, vanished.size, unsure.size]
+    == [before.ids.size, stayed, moved, vanished.size, ambiguous.size]
   expect lines_under("Vanished", report).map(line => read_address(line)) == vanished.sorted()
-  expect read_successors(lines_under("Several", report)) == unsure.sorted()
+  expect read_successors(lines_under("Several", report)) == ambiguous.sorted()
   expect lines_under("Redirected,", report).map(line => read_address(line)) == hidden.sorted()
 
   edited = lines_under("Moved and edited", report)

@@ -191,7 +191,7 @@ spec fn follows_keepers(
       and findings.edited.get(address) == keepers.get(to)
   }
 
-  fate == :unsure(:own_lines(address))
+  fate == :ambiguous(:own_lines(address))
     and not findings.edited.has(address)
     and findings.candidates.get(:own_lines(address)) is some(group)
     and every to: PageAddress { group.has(to) == keepers.has(to) }
@@ -202,7 +202,7 @@ spec fn is_settled(address: PageAddress, findings: Findings, before: Pages, afte
   is_right_by_lines(fate, address, before, after, findings.candidates) and match fate {
     :moved(to) =>
       findings.edited.get(address) is some(share) and is_share(share, to, address, before, after)
-    :unsure(clue) => clue == :own_lines(address) and not findings.edited.has(address)
+    :ambiguous(clue) => clue == :own_lines(address) and not findings.edited.has(address)
     :stayed | :vanished => not findings.edited.has(address)
   }
 }

@@ -28,7 +28,7 @@ proof fn sure_move_is_found(
 
   prove is_traced(address, was, before, after)
 
-  if fate is :unsure(clue) {
+  if fate is :ambiguous(clue) {
     group = candidates[clue]
     prove is_successor(group.keys()[0], was, before, after)
     prove is_successor(group.keys()[1], was, before, after)
