@@ -5,7 +5,7 @@ import server/scenarios { CommandResult, run_command }
 import ../main { Files, expect_warning, run_main, with_survey }
 import ../printouts { lines_under, read_address, read_table }
 import ../redirects { Table }
-import ../reshuffles { Folder, Reshuffle, Site }
+import ../reshuffles { Folder, Place, Reshuffle, Site, Steps }
 
 type Subfolder = Folder where it is not :top
 
@@ -26,6 +26,44 @@ fn fates_in(report: Str) -> List<Text> {
 }
 
 fn table_in(report: Str) -> Table { read_table(lines_under("Redirects", report)) }
+
+// Compares a run that skips the folders with one in which they really are empty.
+fn check_skipping(reshuffle: Reshuffle, folders: [Subfolder]) {
+  (before, after) = reshuffle.play()
+  (rest_before, rest_after) = (emptied(before, folders), emptied(after, folders))
+  before.write_to_disk()
+  expect run_main("survey kb whole").exit_code == 0
+  rest_before.write_to_disk()
+  expect run_main("survey kb rest").exit_code == 0
+
+  after.write_to_disk()
+  reported = run_main("compare kb whole {skip_options(folders)}")
+  rest_after.write_to_disk()
+  expected = run_main("compare kb rest")
+  expect reported.exit_code == 0 and expected.exit_code == 0
+  expect fates_in(reported.stdout) == fates_in(expected.stdout)
+  expect run_main("compare kb rest {skip_options(folders)}") == expected
+
+  served = table_in(reported.stdout)
+  expect_warning(reported.stdout, served, after)
+
+  plain = table_in(expected.stdout)
+  unmatched = (
+    lines_under("Vanished", expected.stdout) + lines_under("Several", expected.stdout)
+  ).map(line => read_address(line))
+  for address, id in before.ids {
+    destination = served.resolve(address)
+    if rest_before.ids.has(address) and not unmatched.has(address) {
+      expect destination == plain.resolve(address)
+    } else if destination != address and after.ids.get(destination) is some(now) {
+      if rest_before.ids.has(address) {
+        expect rest_after.ids.has(destination)
+      } else {
+        expect now == id or after.texts[now] == before.texts[id]
+      }
+    }
+  }
+}
 
 test "a page that went to a skipped trash has vanished" with scenarios {
   files: Files = [
@@ -167,38 +205,13 @@ test "other pages fare as if the skipped folders were empty, and no reader is mi
   reshuffle: Reshuffle,
   folders: [Subfolder; 2],
 ) with Fs, Disk, FileInfo, FileControl = FakeDisk.new() {
-  (before, after) = reshuffle.play()
-  (rest_before, rest_after) = (emptied(before, folders), emptied(after, folders))
-  before.write_to_disk()
-  expect run_main("survey kb whole").exit_code == 0
-  rest_before.write_to_disk()
-  expect run_main("survey kb rest").exit_code == 0
+  check_skipping(reshuffle, folders)
+}
 
-  after.write_to_disk()
-  reported = run_main("compare kb whole {skip_options(folders)}")
-  rest_after.write_to_disk()
-  expected = run_main("compare kb rest")
-  expect reported.exit_code == 0 and expected.exit_code == 0
-  expect fates_in(reported.stdout) == fates_in(expected.stdout)
-  expect run_main("compare kb rest {skip_options(folders)}") == expected
-
-  served = table_in(reported.stdout)
-  expect_warning(reported.stdout, served, after)
-
-  plain = table_in(expected.stdout)
-  unmatched = (
-    lines_under("Vanished", expected.stdout) + lines_under("Several", expected.stdout)
-  ).map(line => read_address(line))
-  for address, id in before.ids {
-    destination = served.resolve(address)
-    if rest_before.ids.has(address) and not unmatched.has(address) {
-      expect destination == plain.resolve(address)
-    } else if destination != address and after.ids.get(destination) is some(now) {
-      if rest_before.ids.has(address) {
-        expect rest_after.ids.has(destination)
-      } else {
-        expect now == id or after.texts[now] == before.texts[id]
-      }
-    }
-  }
+// Generated reshuffles seldom get a folder's rule to do this.
+test "no reader is misled when a folder's rule takes along ambiguous and skipped pages"
+    with Fs, Disk, FileInfo, FileControl = FakeDisk.new() {
+  (first, second) = (Place { folder: :b, name: :y }, Place { folder: :top, name: :x })
+  later: Steps = [:copy_folder(:a, :b, true), :copy_page(first, second)]
+  check_skipping(Reshuffle { births: :every_file, earlier: [:delete(first)], later }, [:a_b])
 }
