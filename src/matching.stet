@@ -100,7 +100,8 @@ pub spec fn is_right_by_tracing(
     :stayed => may_be_rewritten and not has_successor(was, before, after)
     :vanished => not may_be_rewritten and not has_successor(was, before, after)
     :moved(to) => not may_be_rewritten and is_clear_successor(to, address, was, before, after)
-    :ambiguous(clue) => candidates.get(clue) is some(group)
+    :ambiguous(clue) => has_clue(was, clue)
+      and candidates.get(clue) is some(group)
       and group.size >= 1
       and (group.size >= 2
         or may_be_rewritten
