@@ -7,8 +7,8 @@ import ./pages { Clue, Page, Pages, Version }
 import ./redirects { PageAddress }
 import ./successors {
   goes_by_lines, is_traced, keeps_text, has_newcomer, has_successor, is_clear_successor,
-  is_copied_to, is_doubtful, is_only_successor, is_renamed, is_renamed_to, is_same_file,
-  is_still_at, is_unedited, is_own_file, is_successor,
+  is_copied_to, is_doubtful, is_only_successor, is_renamed, is_renamed_to, is_still_at, is_unedited,
+  is_own_file, is_successor,
 }
 
 // The report lists the ambiguous pages under "Several possible successors".
@@ -37,16 +37,6 @@ pub data Findings {
 pub spec fn is_evidently(was: Page, now: Page) -> Bool {
   was.contents == now.contents
     or (was.number == now.number and was.born is not none and was.born == now.born)
-}
-
-pub spec fn is_justified(fate: Fate, address: PageAddress, was: Page, after: Pages) -> Bool {
-  is_in_place = after.get(address) is some(occupant) and is_same_file(was, occupant)
-  match fate {
-    :stayed => after.has(address)
-    :moved(to) => not is_in_place and after.get(to) is some(now) and is_evidently(was, now)
-    :ambiguous(clue) => not is_in_place and has_clue(was, clue)
-    :vanished => not is_in_place
-  }
 }
 
 // Only one fate is right for a page, so a move can't be missed, and nor can a possible successor.
@@ -134,11 +124,6 @@ pub spec fn are_edited(findings: Findings, before: Pages, after: Pages) -> Bool 
 
 pub fn find_pages(before: Pages, after: Pages) -> Findings {
   claim every address, _ in result.fates { before.has(address) }
-  claim every address, was in before {
-    result.fates.get(address) is some(fate)
-      and (is_justified(fate, address, was, after) or goes_by_lines(address, was, before, after))
-  }
-
   claim every address, was in before {
     result.fates.get(address) is some(fate)
       and is_right(fate, address, was, before, after, result.candidates)
@@ -243,10 +228,6 @@ fn trace_pages(before: Pages, after: Pages) -> Findings {
   claim are_genuine(result.candidates, after)
   claim result.edited.is_empty()
   claim every address, _ in result.fates { before.has(address) }
-  claim every address, was in before {
-    result.fates.get(address) is some(fate) and is_justified(fate, address, was, after)
-  }
-
   claim every address, was in before {
     result.fates.get(address) is some(fate)
       and is_right_by_tracing(fate, address, was, before, after, result.candidates)
@@ -360,11 +341,9 @@ fn fate_of(
   arrivals: Set<Clue>,
 ) -> Fate {
   proved require are_surveyed(surveyed, before)
-  proved require are_genuine(candidates, after)
   proved require before.get(address) == was
   proved require is_index(candidates, before, after)
   proved require are_arrivals(arrivals, before, after)
-  claim is_justified(result, address, was, after)
   claim is_right_by_tracing(result, address, was, before, after, candidates)
 
   proof in_place_is_right(address, was, before, after, surveyed, candidates)

@@ -8,9 +8,9 @@ import ./pages { Page, Pages }
 import ./redirects { Address, PageAddress, Table }
 import ./skipping { Skipped }
 import ./successors {
-  goes_by_lines, has_newcomer, is_clear_successor, is_still_at, is_renamed, is_renamed_to,
-  is_same_file, is_successor, is_successor_by_lines, is_traced, is_unedited, keeps_text, name_in,
-  were_shared, is_own_file,
+  has_newcomer, is_clear_successor, is_still_at, is_renamed, is_renamed_to, is_same_file,
+  is_successor, is_successor_by_lines, is_traced, is_unedited, keeps_text, name_in, were_shared,
+  is_own_file,
 }
 
 pub data Plan { findings: Findings, redirects: Table }
@@ -18,11 +18,6 @@ pub data Plan { findings: Findings, redirects: Table }
 // The skipped pages aren't in `before` or `after`, and only matter to the table.
 pub fn make_plan(before: Pages, after: Pages, skipped: Skipped = Skipped {}) -> Plan {
   proved require skipped.is_apart_from(before) and skipped.is_apart_from(after)
-  claim every address, was in before {
-    result.findings.fates.get(address) is some(fate)
-      and (matching.is_justified(fate, address, was, after)
-        or goes_by_lines(address, was, before, after))
-  }
 
   // Each page is rightly called stayed, moved, vanished or ambiguous.
   claim every address, was in before {

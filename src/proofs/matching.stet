@@ -235,25 +235,7 @@ proof fn still_right(
 ) {
   require is_left_alone(address, now, traced), keeps_candidates(now, traced)
   require traced.fates.get(address) is some(fate)
-    and is_justified(fate, address, was, after)
     and is_right_by_tracing(fate, address, was, before, after, traced.candidates)
   claim now.fates.get(address) is some(fate)
     and is_right_by_tracing(fate, address, was, before, after, now.candidates)
-}
-
-pub proof fn right_fates_are_justified(
-  fate: Fate,
-  address: PageAddress,
-  was: Page,
-  before: Pages,
-  after: Pages,
-  candidates: Candidates,
-) {
-  claim if is_right_by_tracing(fate, address, was, before, after, candidates) {
-    is_justified(fate, address, was, after)
-  }
-
-  claim if is_right(fate, address, was, before, after, candidates) {
-    is_justified(fate, address, was, after) or goes_by_lines(address, was, before, after)
-  }
 }
