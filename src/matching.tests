@@ -1,4 +1,4 @@
-import ./pages { FileNumber }
+import ./pages { FileNumber, Page }
 import ./samples { empty, file, lettered, link, reusing, tree, undated }
 
 // Returns each surveyed page's fate, in order.

@@ -2,15 +2,17 @@
 part proofs/plan
 
 import ./compaction { Homes }
+import ./fates { Candidates, Fate, Findings }
 import ./holding
-import ./matching { Candidates, Fate, Findings, is_evidently }
+import ./matching
 import ./pages { Page, Pages }
 import ./redirects { Address, PageAddress, Table }
+import ./right_fates { are_edited, is_right, is_right_by_tracing }
 import ./skipping { Skipped }
 import ./successors {
   has_newcomer, is_clear_successor, is_still_at, is_renamed, is_renamed_to, is_same_file,
   is_successor, is_successor_by_lines, is_traced, is_unedited, keeps_text, name_in, were_shared,
-  is_own_file,
+  is_own_file, is_evidently,
 }
 
 pub data Plan { findings: Findings, redirects: Table }
@@ -22,21 +24,19 @@ pub fn make_plan(before: Pages, after: Pages, skipped: Skipped = Skipped {}) -> 
   // Each page is rightly called stayed, moved, vanished or ambiguous.
   claim every address, was in before {
     result.findings.fates.get(address) is some(fate)
-      and matching.is_right(fate, address, was, before, after, result.findings.candidates)
+      and is_right(fate, address, was, before, after, result.findings.candidates)
   }
 
   // Lines make no difference to a page that's traced, or to one that was surveyed without any.
   claim every address, was in before {
     if is_traced(address, was, before, after) or was.lines.is_empty() {
       result.findings.fates.get(address) is some(fate)
-        and matching.is_right_by_tracing(
-          fate, address, was, before, after, result.findings.candidates,
-        )
+        and is_right_by_tracing(fate, address, was, before, after, result.findings.candidates)
     }
   }
 
   // The editors can check every move that rests on lines.
-  claim matching.are_edited(result.findings, before, after)
+  claim are_edited(result.findings, before, after)
 
   // A bookmark that would break follows its page's file, if that has just one name now, and
   // can be told from the others.

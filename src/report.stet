@@ -1,5 +1,5 @@
 // Writes a plan out for the editors, and its table for a web server.
-import ./matching { Fate, Findings }
+import ./fates { Fate, Findings }
 import ./pages { Clue, Pages }
 import ./plan { Plan }
 import ./redirects { Address, PageAddress, Table }

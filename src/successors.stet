@@ -12,6 +12,12 @@ pub spec fn is_same_file(was: Page, now: Page) -> Bool {
     and (was.born is not none or (was.modified == now.modified and was.contents == now.contents))
 }
 
+// Whether there's more to connect two pages than a file number.
+pub spec fn is_evidently(was: Page, now: Page) -> Bool {
+  was.contents == now.contents
+    or (was.number == now.number and was.born is not none and was.born == now.born)
+}
+
 // The page has no birth, and at least two surveyed pages had its contents and modification time.
 pub spec fn is_look_alike(page: Page, before: Pages) -> Bool {
   page.born is none and any first, one in before {

@@ -22,7 +22,7 @@ proof fn sure_move_is_found(
   after: Pages,
   candidates: Candidates,
 ) {
-  require matching.is_right(fate, address, was, before, after, candidates)
+  require is_right(fate, address, was, before, after, candidates)
   require is_sure_move(to, address, was, before, after)
   claim fate == :moved(to)
 

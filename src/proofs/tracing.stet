@@ -1,5 +1,5 @@
 // Why the indexes of clues give the same answers as comparing every page with every other.
-part of matching
+part of tracing
 
 spec fn are_surveyed(surveyed: Surveyed, before: Pages) -> Bool {
   are_duplicates(surveyed.duplicates, before) and every now: Page {
@@ -146,96 +146,4 @@ proof fn only_copy(
     prove is_copied_to(group.keys()[0], was, before, after)
       and is_copied_to(group.keys()[1], was, before, after)
   }
-}
-
-proof fn untraced_is_right(
-  fate: Fate,
-  address: PageAddress,
-  was: Page,
-  before: Pages,
-  after: Pages,
-  candidates: Candidates,
-) {
-  require is_right_by_tracing(fate, address, was, before, after, candidates)
-  claim is_untraced(fate, was, after.get(address)) == not is_traced(address, was, before, after)
-}
-
-// The step by lines has changed nothing about this page.
-spec fn is_left_alone(address: PageAddress, now: Findings, earlier: Findings) -> Bool {
-  now.fates.get(address) == earlier.fates.get(address)
-    and now.edited.get(address) == earlier.edited.get(address)
-    and identical(
-      now.candidates.get(:own_lines(address)),
-      earlier.candidates.get(:own_lines(address)),
-    )
-}
-
-// Nor has it changed the candidates that tracing found.
-spec fn keeps_candidates(now: Findings, earlier: Findings) -> Bool {
-  every clue: Clue {
-    clue is :own_lines(_) or identical(now.candidates.get(clue), earlier.candidates.get(clue))
-  }
-}
-
-spec fn follows_keepers(
-  address: PageAddress,
-  keepers: Keepers,
-  findings: Findings,
-  after: Pages,
-) -> Bool {
-  fate = findings.fates.get(address) else return false
-  if keepers.has(address) { return fate is :stayed and not findings.edited.has(address) }
-  if keepers.size == 1 and not after.has(address) {
-    return fate is :moved(to)
-      and keepers.has(to)
-      and findings.edited.get(address) == keepers.get(to)
-  }
-
-  fate == :ambiguous(:own_lines(address))
-    and not findings.edited.has(address)
-    and findings.candidates.get(:own_lines(address)) is some(group)
-    and every to: PageAddress { group.has(to) == keepers.has(to) }
-}
-
-spec fn is_settled(address: PageAddress, findings: Findings, before: Pages, after: Pages) -> Bool {
-  fate = findings.fates.get(address) else return false
-  is_right_by_lines(fate, address, before, after, findings.candidates) and match fate {
-    :moved(to) =>
-      findings.edited.get(address) is some(share) and is_share(share, to, address, before, after)
-    :ambiguous(clue) => clue == :own_lines(address) and not findings.edited.has(address)
-    :stayed | :vanished => not findings.edited.has(address)
-  }
-}
-
-proof fn settled_rightly(
-  address: PageAddress,
-  keepers: Keepers,
-  findings: Findings,
-  before: Pages,
-  after: Pages,
-) {
-  require are_keepers(keepers, address, before, after),
-    follows_keepers(address, keepers, findings, after)
-  claim is_settled(address, findings, before, after)
-
-  prove keepers.has(keepers.keys()[0])
-
-  if keepers.size > 1 {
-    prove keepers.keys()[0] != keepers.keys()[1] and keepers.has(keepers.keys()[1])
-  }
-}
-
-proof fn still_right(
-  address: PageAddress,
-  was: Page,
-  now: Findings,
-  traced: Findings,
-  before: Pages,
-  after: Pages,
-) {
-  require is_left_alone(address, now, traced), keeps_candidates(now, traced)
-  require traced.fates.get(address) is some(fate)
-    and is_right_by_tracing(fate, address, was, before, after, traced.candidates)
-  claim now.fates.get(address) is some(fate)
-    and is_right_by_tracing(fate, address, was, before, after, now.candidates)
 }
