@@ -59,7 +59,7 @@ test "every page is found after a generated reshuffle" (steps: List<PlainStep>) 
     fate = plan.findings.fates[address]
     destination = plan.redirects.resolve(address)
     if has_newcomer {
-      expect fate == if home is none { :stayed } else { :ambiguous(was.identity()) }
+      expect fate == if home is none { :stayed } else { :ambiguous(:clue(was.identity())) }
       expect destination == address
     } else if home is some(to) {
       expect fate == if to == address { :stayed } else { :moved(to) }
@@ -93,14 +93,16 @@ test "pages are found among copies, duplicates, hard links, edits and files with
       expect destination == keepers[0]
       edited[address] = Share { kept: own.intersection(new_texts[keepers[0]]).size, own: own.size }
     } else if not keepers.is_empty() {
-      expect fate is :ambiguous(clue) and plan.findings.candidates[clue].keys().sorted() == keepers
+      expect fate is :ambiguous(lead)
+        and plan.findings.possible_successors(lead).keys().sorted() == keepers
     } else if homes.is_empty() {
       expect fate == if is_new { :stayed } else { :vanished }
     } else if homes.size == 1 and not is_new and clearly_went_to(homes[0], address, before, after) {
       expect fate == :moved(homes[0])
       expect destination == homes[0]
     } else {
-      expect fate is :ambiguous(clue) and plan.findings.candidates[clue].keys().sorted() == homes
+      expect fate is :ambiguous(lead)
+        and plan.findings.possible_successors(lead).keys().sorted() == homes
     }
 
     // Whatever the fate, a reader who's redirected to a page gets the same file or the same words,
@@ -130,8 +132,8 @@ test "lines change no traced page's fate, and get no live page redirected" (resh
     if has_stayed(address, before, after) or not really_went_to(id, before, after).is_empty() {
       fate = plan.findings.fates[address]
       expect fate == plain.findings.fates[address]
-      if fate is :ambiguous(clue) {
-        expect plan.findings.candidates[clue] == plain.findings.candidates[clue]
+      if fate is :ambiguous(lead) {
+        expect plan.findings.possible_successors(lead) == plain.findings.possible_successors(lead)
       }
     }
   }
@@ -197,8 +199,8 @@ test "look-alikes with no birth fare as if they'd all got new files" (
   expect plan.findings.fates == expected.findings.fates
   expect plan.redirects == expected.redirects
   for _, fate in plan.findings.fates {
-    if fate is :ambiguous(clue) {
-      expect plan.findings.candidates[clue] == expected.findings.candidates[clue]
+    if fate is :ambiguous(lead) {
+      expect plan.findings.possible_successors(lead) == expected.findings.possible_successors(lead)
     }
   }
 }

@@ -8,7 +8,8 @@ fn fates(before: [(Str, Page)], after: [(Str, Page)]) -> Text {
     .map(fate => match fate {
       :stayed => "stayed"
       :moved(to) => "to {to.utf8_lossy()}"
-      :ambiguous(clue) => "maybe {findings.candidates[clue].map(to => to.utf8_lossy()).join(" ")}"
+      :ambiguous(lead) =>
+        "maybe {findings.possible_successors(lead).map(to => to.utf8_lossy()).join(" ")}"
       :vanished => "vanished"
     })
     .join(", ")

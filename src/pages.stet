@@ -39,7 +39,6 @@ pub type Clue =
   | birth(FileNumber, born: Int)
   | untouched(FileNumber, modified: i128, Contents)
   | contents(Contents)
-  | own_lines(of: PageAddress)  // Only the page that was surveyed at this address had them.
 
 // What a rename keeps. With no time of birth to go by, the file also has to be unchanged.
 pub fn Page.identity(self) -> Clue {

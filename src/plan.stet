@@ -31,7 +31,9 @@ pub fn make_plan(before: Pages, after: Pages, skipped: Skipped = Skipped {}) -> 
   claim every address, was in before {
     if is_traced(address, was, before, after) or was.lines.is_empty() {
       result.findings.fates.get(address) is some(fate)
-        and is_right_by_tracing(fate, address, was, before, after, result.findings.candidates)
+        and is_right_by_tracing(
+          fate, address, was, before, after, result.findings.candidates.by_clue,
+        )
     }
   }
 
@@ -219,7 +221,7 @@ pub fn make_plan(before: Pages, after: Pages, skipped: Skipped = Skipped {}) -> 
 }
 
 spec fn is_possible_successor(successor: PageAddress, fate: Fate, findings: Findings) -> Bool {
-  fate is :ambiguous(clue) and findings.candidates.get(clue) is some(group) and group.has(successor)
+  fate is :ambiguous(lead) and findings.candidates.get(lead) is some(group) and group.has(successor)
 }
 
 spec fn may_have_become(to: PageAddress, address: PageAddress, findings: Findings) -> Bool {
@@ -358,5 +360,6 @@ fn misleads(
     return now.identity() != was.identity() and now.contents != was.contents
   }
 
-  not (findings.fates[address] is :ambiguous(clue) and findings.candidates[clue].has(destination))
+  not (findings.fates[address] is :ambiguous(lead)
+    and findings.possible_successors(lead).has(destination))
 }

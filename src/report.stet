@@ -1,6 +1,6 @@
 // Writes a plan out for the editors, and its table for a web server.
-import ./fates { Fate, Findings }
-import ./pages { Clue, Pages }
+import ./fates { Fate, Findings, Lead }
+import ./pages { Pages }
 import ./plan { Plan }
 import ./redirects { Address, PageAddress, Table }
 import ./skipping { Skipped }
@@ -88,31 +88,31 @@ fn ambiguous_groups(findings: Findings) -> List<Group> {
   // A page is listed with all of its possible successors, and no others.
   claim every group in result {
     every address in group.pages {
-      findings.fates.get(address) is some(:ambiguous(clue))
-        and findings.candidates.get(clue) is some(candidates)
+      findings.fates.get(address) is some(:ambiguous(lead))
+        and findings.candidates.get(lead) is some(candidates)
         and every to: PageAddress { group.successors.has(to) == candidates.has(to) }
     }
   }
 
-  var by_clue = Map<Clue, List<PageAddress>>()
+  var by_lead = Map<Lead, List<PageAddress>>()
   addresses = findings.fates.keys().sorted()
   for at, address in addresses {
-    invariant every clue, pages in by_clue {
-      every page in pages { findings.fates.get(page) == some(Fate.ambiguous(clue)) }
+    invariant every lead, pages in by_lead {
+      every page in pages { findings.fates.get(page) == some(Fate.ambiguous(lead)) }
     }
 
     invariant every page in addresses[..at] {
-      if findings.fates.get(page) is some(:ambiguous(clue)) {
-        by_clue.get(clue) is some(pages) and pages.has(page)
+      if findings.fates.get(page) is some(:ambiguous(lead)) {
+        by_lead.get(lead) is some(pages) and pages.has(page)
       }
     }
 
-    if findings.fates[address] is :ambiguous(clue) { by_clue.get_or_insert(clue, []).push(address) }
+    if findings.fates[address] is :ambiguous(lead) { by_lead.get_or_insert(lead, []).push(address) }
   }
 
-  by_clue.map((clue, pages) => Group {
+  by_lead.map((lead, pages) => Group {
     pages,
-    successors: findings.candidates[clue].keys().sorted(),
+    successors: findings.possible_successors(lead).keys().sorted(),
   })
 }
 

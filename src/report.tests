@@ -224,8 +224,8 @@ test "the whole plan can be read back from the report and the table" (reshuffle:
         if after.has(address) { hidden.push(address) }
       }
       :vanished => vanished.push(address)
-      :ambiguous(clue) =>
-        ambiguous.push((address, made.findings.candidates[clue].map(to => to).sorted()))
+      :ambiguous(lead) =>
+        ambiguous.push((address, made.findings.possible_successors(lead).map(to => to).sorted()))
     }
   }
 

@@ -2,7 +2,7 @@
 //
 // This is only for claims, and mustn't use the code that finds the fates, or one slip would change
 // both.
-import ./fates { Candidates, Fate, Findings }
+import ./fates { Candidates, ClueIndex, Fate, Findings }
 import ./keepers { is_share }
 import ./pages { Clue, Page, Pages }
 import ./redirects { PageAddress }
@@ -23,7 +23,7 @@ pub spec fn is_right(
   if goes_by_lines(address, was, before, after) {
     is_right_by_lines(fate, address, before, after, candidates)
   } else {
-    is_right_by_tracing(fate, address, was, before, after, candidates)
+    is_right_by_tracing(fate, address, was, before, after, candidates.by_clue)
   }
 }
 
@@ -34,7 +34,7 @@ pub spec fn is_right_by_tracing(
   was: Page,
   before: Pages,
   after: Pages,
-  candidates: Candidates,
+  candidates: ClueIndex,
 ) -> Bool {
   if is_still_at(address, was, before, after) { return fate is :stayed }
 
@@ -43,7 +43,8 @@ pub spec fn is_right_by_tracing(
     :stayed => may_be_rewritten and not has_successor(was, before, after)
     :vanished => not may_be_rewritten and not has_successor(was, before, after)
     :moved(to) => not may_be_rewritten and is_clear_successor(to, address, was, before, after)
-    :ambiguous(clue) => has_clue(was, clue)
+    :ambiguous(lead) => lead is :clue(clue)
+      and has_clue(was, clue)
       and candidates.get(clue) is some(group)
       and group.size >= 1
       and (group.size >= 2
@@ -66,7 +67,7 @@ pub spec fn is_right_by_lines(
     :stayed | :vanished => false
     :moved(to) => not after.has(address)
       and every other: PageAddress { keeps_text(other, address, before, after) == (other == to) }
-    :ambiguous(clue) => candidates.get(clue) is some(group)
+    :ambiguous(lead) => candidates.get(lead) is some(group)
       and group.size >= (if after.has(address) { 1 } else { 2 })
       and every to: PageAddress { group.has(to) == keeps_text(to, address, before, after) }
   }
@@ -76,7 +77,7 @@ pub spec fn has_clue(page: Page, clue: Clue) -> Bool {
   clue == page.identity() or clue == :contents(page.contents)
 }
 
-pub spec fn are_genuine(candidates: Candidates, after: Pages) -> Bool {
+pub spec fn are_genuine(candidates: ClueIndex, after: Pages) -> Bool {
   every clue, group in candidates {
     every address in group { after.get(address) is some(now) and has_clue(now, clue) }
   }

@@ -1,9 +1,9 @@
 // Settles the fates of the pages that couldn't be traced, by the pages that keep their lines.
 part proofs/settling
 
-import ./fates { Candidates, Fate, Findings }
+import ./fates { ClueIndex, Fate, Findings }
 import ./keepers { Keepers, are_keepers, find_keepers, is_share }
-import ./pages { Clue, Page, Pages }
+import ./pages { Page, Pages }
 import ./redirects { PageAddress }
 import ./right_fates { are_edited, is_right, is_right_by_lines, is_right_by_tracing }
 import ./successors { goes_by_lines, is_traced }
@@ -13,7 +13,7 @@ pub fn settle_by_lines(take findings: Findings, before: Pages, after: Pages) -> 
   proved require every address, _ in findings.fates { before.has(address) }
   proved require every address, was in before {
     findings.fates.get(address) is some(fate)
-      and is_right_by_tracing(fate, address, was, before, after, findings.candidates)
+      and is_right_by_tracing(fate, address, was, before, after, findings.candidates.by_clue)
   }
 
   claim every address, _ in result.fates { before.has(address) }
@@ -63,7 +63,7 @@ pub fn settle_by_lines(take findings: Findings, before: Pages, after: Pages) -> 
 fn untraced_pages(findings: Findings, before: Pages, after: Pages) -> Set<PageAddress> {
   proved require every address, was in before {
     findings.fates.get(address) is some(fate)
-      and is_right_by_tracing(fate, address, was, before, after, findings.candidates)
+      and is_right_by_tracing(fate, address, was, before, after, findings.candidates.by_clue)
   }
 
   claim every address: PageAddress {
@@ -79,7 +79,7 @@ fn untraced_pages(findings: Findings, before: Pages, after: Pages) -> Set<PageAd
       was,
       before,
       after,
-      findings.candidates,
+      findings.candidates.by_clue,
     )
     if is_untraced(findings.fates[address], was, after.get(address)) { untraced.add(address) }
   }
@@ -113,6 +113,6 @@ fn settle(edit findings: Findings, address: PageAddress, keepers: Keepers, after
     findings.edited[address] = keepers[to]
   } else {
     findings.fates[address] = :ambiguous(:own_lines(address))
-    findings.candidates[:own_lines(address)] = Set.of(keepers.keys())
+    findings.candidates.by_lines[address] = Set.of(keepers.keys())
   }
 }

@@ -2,7 +2,7 @@
 part proofs/tracing
 
 import ./duplicates { Duplicates, are_duplicates, find_duplicates }
-import ./fates { Candidates, Fate, Findings }
+import ./fates { Candidates, ClueIndex, Fate, Findings }
 import ./pages { Clue, Page, Pages, Version }
 import ./redirects { PageAddress }
 import ./right_fates { are_genuine, is_right_by_tracing }
@@ -17,12 +17,12 @@ data Surveyed {
 }
 
 pub fn trace_pages(before: Pages, after: Pages) -> Findings {
-  claim are_genuine(result.candidates, after)
+  claim are_genuine(result.candidates.by_clue, after)
   claim result.edited.is_empty()
   claim every address, _ in result.fates { before.has(address) }
   claim every address, was in before {
     result.fates.get(address) is some(fate)
-      and is_right_by_tracing(fate, address, was, before, after, result.candidates)
+      and is_right_by_tracing(fate, address, was, before, after, result.candidates.by_clue)
   }
 
   surveyed = index_surveyed(before)
@@ -33,7 +33,7 @@ pub fn trace_pages(before: Pages, after: Pages) -> Findings {
     fates[address] = fate_of(address, was, before, after, surveyed, candidates, arrivals)
   }
 
-  Findings { fates, candidates }
+  Findings { fates, candidates: Candidates { by_clue: candidates } }
 }
 
 fn index_surveyed(before: Pages) -> Surveyed {
@@ -55,12 +55,12 @@ fn index_surveyed(before: Pages) -> Surveyed {
 }
 
 // A duplicate or a hard link that was there all along isn't where another page went.
-fn index_candidates(before: Pages, after: Pages, surveyed: Surveyed) -> Candidates {
+fn index_candidates(before: Pages, after: Pages, surveyed: Surveyed) -> ClueIndex {
   proved require are_surveyed(surveyed, before)
   claim are_genuine(result, after)
   claim is_index(result, before, after)
 
-  var candidates = Candidates()
+  var candidates = ClueIndex()
   for address, now in after {
     invariant every _, group in candidates { group.size > 0 }
     invariant every clue: Clue, to: PageAddress {
@@ -88,7 +88,7 @@ fn clues_of_arrivals(
   before: Pages,
   after: Pages,
   surveyed: Surveyed,
-  candidates: Candidates,
+  candidates: ClueIndex,
 ) -> Set<Clue> {
   proved require are_surveyed(surveyed, before)
   proved require is_index(candidates, before, after)
@@ -129,7 +129,7 @@ fn fate_of(
   before: Pages,
   after: Pages,
   surveyed: Surveyed,
-  candidates: Candidates,
+  candidates: ClueIndex,
   arrivals: Set<Clue>,
 ) -> Fate {
   proved require are_surveyed(surveyed, before)
@@ -148,11 +148,11 @@ fn fate_of(
 
   proof best_clue_is_right(was, before, after, candidates)
   clue = best_clue(was, candidates) else return if may_be_rewritten { :stayed } else { :vanished }
-  if may_be_rewritten { return :ambiguous(clue) }
+  if may_be_rewritten { return :ambiguous(:clue(clue)) }
   if clear_successor(address, clue, surveyed, candidates) is some(to) {
     :moved(to)
   } else {
-    :ambiguous(clue)
+    :ambiguous(:clue(clue))
   }
 }
 
@@ -161,7 +161,7 @@ fn clear_successor(
   address: PageAddress,
   clue: Clue,
   surveyed: Surveyed,
-  candidates: Candidates,
+  candidates: ClueIndex,
 ) -> PageAddress? {
   group = try candidates.get(clue)
   if group.size != 1 { return none }
@@ -178,7 +178,7 @@ fn is_in_place(
   was: Page,
   after: Pages,
   surveyed: Surveyed,
-  candidates: Candidates,
+  candidates: ClueIndex,
 ) -> Bool {
   now = after.get(address) else return false
   if now.identity() == was.identity() { return true }
@@ -192,7 +192,7 @@ fn is_in_place(
   not is_displaced
 }
 
-fn best_clue(was: Page, candidates: Candidates) -> Clue? {
+fn best_clue(was: Page, candidates: ClueIndex) -> Clue? {
   if candidates.has(was.identity()) { return was.identity() }
   if candidates.has(:contents(was.contents)) { return :contents(was.contents) }
   none

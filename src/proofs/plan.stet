@@ -28,8 +28,8 @@ proof fn sure_move_is_found(
 
   prove is_traced(address, was, before, after)
 
-  if fate is :ambiguous(clue) {
-    group = candidates[clue]
+  if fate is :ambiguous(:clue(clue)) {
+    group = candidates.by_clue[clue]
     prove is_successor(group.keys()[0], was, before, after)
     prove is_successor(group.keys()[1], was, before, after)
   }

@@ -7,7 +7,7 @@ proof fn untraced_is_right(
   was: Page,
   before: Pages,
   after: Pages,
-  candidates: Candidates,
+  candidates: ClueIndex,
 ) {
   require is_right_by_tracing(fate, address, was, before, after, candidates)
   claim is_untraced(fate, was, after.get(address)) == not is_traced(address, was, before, after)
@@ -17,17 +17,12 @@ proof fn untraced_is_right(
 spec fn is_left_alone(address: PageAddress, now: Findings, earlier: Findings) -> Bool {
   now.fates.get(address) == earlier.fates.get(address)
     and now.edited.get(address) == earlier.edited.get(address)
-    and identical(
-      now.candidates.get(:own_lines(address)),
-      earlier.candidates.get(:own_lines(address)),
-    )
+    and identical(now.candidates.by_lines.get(address), earlier.candidates.by_lines.get(address))
 }
 
 // Nor has it changed the candidates that tracing found.
 spec fn keeps_candidates(now: Findings, earlier: Findings) -> Bool {
-  every clue: Clue {
-    clue is :own_lines(_) or identical(now.candidates.get(clue), earlier.candidates.get(clue))
-  }
+  identical(now.candidates.by_clue, earlier.candidates.by_clue)
 }
 
 spec fn follows_keepers(
@@ -88,7 +83,7 @@ proof fn still_right(
 ) {
   require is_left_alone(address, now, traced), keeps_candidates(now, traced)
   require traced.fates.get(address) is some(fate)
-    and is_right_by_tracing(fate, address, was, before, after, traced.candidates)
+    and is_right_by_tracing(fate, address, was, before, after, traced.candidates.by_clue)
   claim now.fates.get(address) is some(fate)
-    and is_right_by_tracing(fate, address, was, before, after, now.candidates)
+    and is_right_by_tracing(fate, address, was, before, after, now.candidates.by_clue)
 }

@@ -7,7 +7,7 @@ spec fn are_surveyed(surveyed: Surveyed, before: Pages) -> Bool {
   }
 }
 
-spec fn is_candidate(address: PageAddress, clue: Clue, candidates: Candidates) -> Bool {
+spec fn is_candidate(address: PageAddress, clue: Clue, candidates: ClueIndex) -> Bool {
   candidates.get(clue) is some(group) and group.has(address)
 }
 
@@ -19,7 +19,7 @@ spec fn leads_to(to: PageAddress, clue: Clue, before: Pages, after: Pages) -> Bo
 }
 
 // Each surveyed page's clues lead to all of the places that it was renamed or copied to.
-spec fn is_index(candidates: Candidates, before: Pages, after: Pages) -> Bool {
+spec fn is_index(candidates: ClueIndex, before: Pages, after: Pages) -> Bool {
   (every _, group in candidates { group.size > 0 }) and every was: Page, to: PageAddress {
     is_candidate(to, was.identity(), candidates) == is_renamed_to(to, was, before, after)
       and is_candidate(to, :contents(was.contents), candidates)
@@ -35,7 +35,7 @@ spec fn shows_arrival(
   before: Pages,
   after: Pages,
   surveyed: Surveyed,
-  candidates: Candidates,
+  candidates: ClueIndex,
 ) -> Bool {
   (clue == was.identity() and not surveyed.duplicates.has_look_alike(was))
     or (clue == :contents(was.contents)
@@ -67,7 +67,7 @@ proof fn in_place_is_right(
   before: Pages,
   after: Pages,
   surveyed: Surveyed,
-  candidates: Candidates,
+  candidates: ClueIndex,
 ) {
   require are_surveyed(surveyed, before), is_index(candidates, before, after)
   claim is_in_place(address, was, after, surveyed, candidates)
@@ -76,7 +76,7 @@ proof fn in_place_is_right(
   prove candidates.has(was.identity()) == is_renamed(was, before, after)
 }
 
-proof fn best_clue_is_right(was: Page, before: Pages, after: Pages, candidates: Candidates) {
+proof fn best_clue_is_right(was: Page, before: Pages, after: Pages, candidates: ClueIndex) {
   require is_index(candidates, before, after)
   claim if best_clue(was, candidates) is some(clue) {
     (clue is :contents(_)) == not is_renamed(was, before, after) and every to: PageAddress {
@@ -97,7 +97,7 @@ proof fn arrivals_tell(
   before: Pages,
   after: Pages,
   surveyed: Surveyed,
-  candidates: Candidates,
+  candidates: ClueIndex,
 ) {
   require are_surveyed(surveyed, before), is_index(candidates, before, after)
   require before.get(address) is some(was) and not is_still_at(address, was, before, after)
@@ -122,13 +122,7 @@ proof fn arrivals_tell(
   }
 }
 
-proof fn only_copy(
-  to: PageAddress,
-  was: Page,
-  before: Pages,
-  after: Pages,
-  candidates: Candidates,
-) {
+proof fn only_copy(to: PageAddress, was: Page, before: Pages, after: Pages, candidates: ClueIndex) {
   require is_index(candidates, before, after), is_copied_to(to, was, before, after)
   require not is_renamed_to(to, was, before, after)
   claim is_only_successor(to, was, before, after)
