@@ -16,6 +16,11 @@ data Surveyed {
   duplicates: Duplicates,
 }
 
+// The two lists of pages, and the indexes that save comparing every page with every other.
+type Tracer { before: read Pages, after: read Pages, surveyed: Surveyed, candidates: ClueIndex }
+  claim are_surveyed(@surveyed, @before)
+  claim is_index(@candidates, @before, @after)
+
 pub fn trace_pages(before: Pages, after: Pages) -> Findings {
   claim are_genuine(result.candidates.by_clue, after)
   claim result.edited.is_empty()
@@ -25,15 +30,18 @@ pub fn trace_pages(before: Pages, after: Pages) -> Findings {
       and is_right_by_tracing(fate, address, was, before, after, result.candidates.by_clue)
   }
 
+  tracer = Tracer(before, after)
+  arrivals = tracer.clues_of_arrivals()
+  var fates = Map<PageAddress, Fate>()
+  for address, was in before { fates[address] = tracer.fate_of(address, was, arrivals) }
+
+  Findings { fates, candidates: Candidates { by_clue: tracer.candidates } }
+}
+
+fn Tracer.new(before: Pages, after: Pages) -> Tracer {
   surveyed = index_surveyed(before)
   candidates = index_candidates(before, after, surveyed)
-  arrivals = clues_of_arrivals(before, after, surveyed, candidates)
-  var fates = Map<PageAddress, Fate>()
-  for address, was in before {
-    fates[address] = fate_of(address, was, before, after, surveyed, candidates, arrivals)
-  }
-
-  Findings { fates, candidates: Candidates { by_clue: candidates } }
+  Tracer { before, after, surveyed, candidates }
 }
 
 fn index_surveyed(before: Pages) -> Surveyed {
@@ -84,116 +92,81 @@ fn index_candidates(before: Pages, after: Pages, surveyed: Surveyed) -> ClueInde
 }
 
 // Returns the clues which show that a present page is a surveyed one, and not a new one.
-fn clues_of_arrivals(
-  before: Pages,
-  after: Pages,
-  surveyed: Surveyed,
-  candidates: ClueIndex,
-) -> Set<Clue> {
-  proved require are_surveyed(surveyed, before)
-  proved require is_index(candidates, before, after)
-  claim are_arrivals(result, before, after)
+fn Tracer.clues_of_arrivals(self) -> Set<Clue> {
+  claim are_arrivals(result, @before, @after)
 
   var clues = Set<Clue>()
-  for address, was in before {
+  for address, was in @before {
     invariant every clue: Clue {
-      clues.has(clue) == any from, page in before {
-        not _rest.has(from) and shows_arrival(clue, from, page, before, after, surveyed, candidates)
+      clues.has(clue) == any from, page in @before {
+        not _rest.has(from) and shows_arrival(clue, from, page, self)
       }
     }
 
-    if not surveyed.duplicates.has_look_alike(was) { clues.add(was.identity()) }
-    proof in_place_is_right(address, was, before, after, surveyed, candidates)
-    if is_in_place(address, was, after, surveyed, candidates) { continue }
-    proof best_clue_is_right(was, before, after, candidates)
-    if best_clue(was, candidates) is some(clue)
-        and clear_successor(address, clue, surveyed, candidates) is not none {
+    if not @surveyed.duplicates.has_look_alike(was) { clues.add(was.identity()) }
+    proof in_place_is_right(address, was, self)
+    if @is_in_place(address, was) { continue }
+    proof best_clue_is_right(was, self)
+    if @best_clue(was) is some(clue) and @clear_successor(address, clue) is not none {
       clues.add(clue)
     }
   }
 
-  prove every address, was in before {
-    is_still_at(address, was, before, after) or tells_newcomer(clues, address, before, after)
+  prove every address, was in @before {
+    is_still_at(address, was, @before, @after) or tells_newcomer(clues, address, @before, @after)
   } by {
-    if not is_still_at(address, was, before, after) {
-      arrivals_tell(clues, address, before, after, surveyed, candidates)
-    }
+    if not is_still_at(address, was, @before, @after) { arrivals_tell(clues, address, self) }
   }
 
   clues
 }
 
-fn fate_of(
-  address: PageAddress,
-  was: Page,
-  before: Pages,
-  after: Pages,
-  surveyed: Surveyed,
-  candidates: ClueIndex,
-  arrivals: Set<Clue>,
-) -> Fate {
-  proved require are_surveyed(surveyed, before)
-  proved require before.get(address) == was
-  proved require is_index(candidates, before, after)
-  proved require are_arrivals(arrivals, before, after)
-  claim is_right_by_tracing(result, address, was, before, after, candidates)
+fn Tracer.fate_of(self, address: PageAddress, was: Page, arrivals: Set<Clue>) -> Fate {
+  proved require @before.get(address) == was
+  proved require are_arrivals(arrivals, @before, @after)
+  claim is_right_by_tracing(result, address, was, @before, @after, @candidates)
 
-  proof in_place_is_right(address, was, before, after, surveyed, candidates)
-  if is_in_place(address, was, after, surveyed, candidates) { return :stayed }
+  proof in_place_is_right(address, was, self)
+  if @is_in_place(address, was) { return :stayed }
 
   // Many editors save a page by putting a new file in its place.
-  may_be_rewritten = after.get(address) is some(occupant)
+  may_be_rewritten = @after.get(address) is some(occupant)
     and not arrivals.has(occupant.identity())
     and not arrivals.has(:contents(occupant.contents))
 
-  proof best_clue_is_right(was, before, after, candidates)
-  clue = best_clue(was, candidates) else return if may_be_rewritten { :stayed } else { :vanished }
-  if may_be_rewritten { return :ambiguous(:clue(clue)) }
-  if clear_successor(address, clue, surveyed, candidates) is some(to) {
-    :moved(to)
-  } else {
-    :ambiguous(:clue(clue))
-  }
+  proof best_clue_is_right(was, self)
+  clue = @best_clue(was) else return if may_be_rewritten { :stayed } else { :vanished }
+  if not may_be_rewritten and @clear_successor(address, clue) is some(to) { return :moved(to) }
+  :ambiguous(:clue(clue))
 }
 
 // Returns the one page that a clue leads to, if that's enough to show a move.
-fn clear_successor(
-  address: PageAddress,
-  clue: Clue,
-  surveyed: Surveyed,
-  candidates: ClueIndex,
-) -> PageAddress? {
-  group = try candidates.get(clue)
+fn Tracer.clear_successor(self, address: PageAddress, clue: Clue) -> PageAddress? {
+  group = try @candidates.get(clue)
   if group.size != 1 { return none }
   to = group.keys()[0]
-  if clue is :contents(contents) and surveyed.duplicates.cast_doubt(contents, address, to) {
+  if clue is :contents(contents) and @surveyed.duplicates.cast_doubt(contents, address, to) {
     return none
   }
 
   to
 }
 
-fn is_in_place(
-  address: PageAddress,
-  was: Page,
-  after: Pages,
-  surveyed: Surveyed,
-  candidates: ClueIndex,
-) -> Bool {
-  now = after.get(address) else return false
+fn Tracer.is_in_place(self, address: PageAddress, was: Page) -> Bool {
+  now = @after.get(address) else return false
   if now.identity() == was.identity() { return true }
   if now.contents != was.contents { return false }
 
   // Identity comes first, so a page that was renamed is followed though a duplicate took its place.
   // But with no births, duplicates that were restored from a backup can have each other's numbers.
-  is_displaced = candidates.has(was.identity())
-    and surveyed.files.has(now.version())
+  is_displaced = @candidates.has(was.identity())
+    and @surveyed.files.has(now.version())
     and (was.born is not none or was.modified != now.modified)
   not is_displaced
 }
 
-fn best_clue(was: Page, candidates: ClueIndex) -> Clue? {
-  if candidates.has(was.identity()) { return was.identity() }
-  if candidates.has(:contents(was.contents)) { return :contents(was.contents) }
+fn Tracer.best_clue(self, was: Page) -> Clue? {
+  if @candidates.has(was.identity()) { return was.identity() }
+  if @candidates.has(:contents(was.contents)) { return :contents(was.contents) }
   none
 }

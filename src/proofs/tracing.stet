@@ -28,20 +28,12 @@ spec fn is_index(candidates: ClueIndex, before: Pages, after: Pages) -> Bool {
 }
 
 // Whether this surveyed page makes the clue one of the arrivals.
-spec fn shows_arrival(
-  clue: Clue,
-  address: PageAddress,
-  was: Page,
-  before: Pages,
-  after: Pages,
-  surveyed: Surveyed,
-  candidates: ClueIndex,
-) -> Bool {
-  (clue == was.identity() and not surveyed.duplicates.has_look_alike(was))
+spec fn shows_arrival(clue: Clue, address: PageAddress, was: Page, tracer: Tracer) -> Bool {
+  (clue == was.identity() and not tracer.surveyed.duplicates.has_look_alike(was))
     or (clue == :contents(was.contents)
-      and not is_still_at(address, was, before, after)
-      and not candidates.has(was.identity())
-      and clear_successor(address, clue, surveyed, candidates) is not none)
+      and not is_still_at(address, was, tracer.before, tracer.after)
+      and not tracer.candidates.has(was.identity())
+      and tracer.clear_successor(address, clue) is not none)
 }
 
 spec fn are_arrivals(arrivals: Set<Clue>, before: Pages, after: Pages) -> Bool {
@@ -61,64 +53,51 @@ spec fn tells_newcomer(
     == not (arrivals.has(now.identity()) or arrivals.has(:contents(now.contents)))
 }
 
-proof fn in_place_is_right(
-  address: PageAddress,
-  was: Page,
-  before: Pages,
-  after: Pages,
-  surveyed: Surveyed,
-  candidates: ClueIndex,
-) {
-  require are_surveyed(surveyed, before), is_index(candidates, before, after)
-  claim is_in_place(address, was, after, surveyed, candidates)
-    == is_still_at(address, was, before, after)
+proof fn in_place_is_right(address: PageAddress, was: Page, tracer: Tracer) {
+  claim tracer.is_in_place(address, was) == is_still_at(address, was, tracer.before, tracer.after)
 
-  prove candidates.has(was.identity()) == is_renamed(was, before, after)
+  prove tracer.candidates.has(was.identity()) == is_renamed(was, tracer.before, tracer.after)
 }
 
-proof fn best_clue_is_right(was: Page, before: Pages, after: Pages, candidates: ClueIndex) {
-  require is_index(candidates, before, after)
-  claim if best_clue(was, candidates) is some(clue) {
-    (clue is :contents(_)) == not is_renamed(was, before, after) and every to: PageAddress {
-      is_candidate(to, clue, candidates) == is_successor(to, was, before, after)
-    }
+proof fn best_clue_is_right(was: Page, tracer: Tracer) {
+  claim if tracer.best_clue(was) is some(clue) {
+    (clue is :contents(_)) == not is_renamed(was, tracer.before, tracer.after)
+      and every to: PageAddress {
+        is_candidate(to, clue, tracer.candidates)
+          == is_successor(to, was, tracer.before, tracer.after)
+      }
   } else {
-    not has_successor(was, before, after)
+    not has_successor(was, tracer.before, tracer.after)
   }
 
-  if candidates.get(was.identity()) is some(group) {
-    prove is_renamed_to(group.keys()[0], was, before, after)
+  if tracer.candidates.get(was.identity()) is some(group) {
+    prove is_renamed_to(group.keys()[0], was, tracer.before, tracer.after)
   }
 }
 
-proof fn arrivals_tell(
-  arrivals: Set<Clue>,
-  address: PageAddress,
-  before: Pages,
-  after: Pages,
-  surveyed: Surveyed,
-  candidates: ClueIndex,
-) {
-  require are_surveyed(surveyed, before), is_index(candidates, before, after)
-  require before.get(address) is some(was) and not is_still_at(address, was, before, after)
+proof fn arrivals_tell(arrivals: Set<Clue>, address: PageAddress, tracer: Tracer) {
+  require tracer.before.get(address) is some(was)
+    and not is_still_at(address, was, tracer.before, tracer.after)
   require every clue: Clue {
-    arrivals.has(clue) == any from, page in before {
-      shows_arrival(clue, from, page, before, after, surveyed, candidates)
-    }
+    arrivals.has(clue)
+      == any from, page in tracer.before { shows_arrival(clue, from, page, tracer) }
   }
 
-  claim tells_newcomer(arrivals, address, before, after)
+  claim tells_newcomer(arrivals, address, tracer.before, tracer.after)
 
-  now = after.get(address) else return
-  prove arrivals.has(now.identity()) == any _, page in before { is_own_file(page, now, before) }
+  now = tracer.after.get(address) else return
+  prove arrivals.has(now.identity())
+    == any _, page in tracer.before { is_own_file(page, now, tracer.before) }
   if arrivals.has(now.identity()) { return }
 
-  prove every from, page in before {
-    shows_arrival(:contents(now.contents), from, page, before, after, surveyed, candidates)
-      == (not is_still_at(from, page, before, after)
-        and is_clear_successor(address, from, page, before, after))
+  prove every from, page in tracer.before {
+    shows_arrival(:contents(now.contents), from, page, tracer)
+      == (not is_still_at(from, page, tracer.before, tracer.after)
+        and is_clear_successor(address, from, page, tracer.before, tracer.after))
   } by {
-    if page.contents == now.contents { only_copy(address, page, before, after, candidates) }
+    if page.contents == now.contents {
+      only_copy(address, page, tracer.before, tracer.after, tracer.candidates)
+    }
   }
 }
 
