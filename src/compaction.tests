@@ -109,7 +109,7 @@ test "a deep tree takes no more rules than the table that rearranged it" (
   expect smallest_table(homes).rules.size <= known.rules.size
 }
 
-test "holding pages gives the rules of a new election, and says what they changed" (
+test "a recount gives the rules of a new election, and says what changed" (
   moves: List<(Folder, Folder, List<(Folder, Name)>)>,
   rounds: List<List<(Folder, Folder, Name)>>,
 ) {
@@ -122,21 +122,21 @@ test "holding pages gives the rules of a new election, and says what they change
 
   held = rounds.map(pages => pages.map(((outer, folder, name)) => page_in(outer, folder, name)))
   pages = homes.keys() + homes.values() + held.join([])
-  var known = Outline()
-  for page in pages { known.add(page) }
+  var all_pages = Outline()
+  for page in pages { all_pages.add(page) }
   addresses = Set.of(pages.flat_map(page => folders_above(page) + [page]))
 
   var election = Election(homes)
   for round in held {
     earlier = copy election.redirects
     homeless = Set.of(round).keys().filter(page => not homes.has(page))
-    changed = election.hold(homeless, known)
+    changed = election.recount(homeless, all_pages)
     for page in homeless { homes[page] = page }
     expect election.redirects == Election(homes).redirects
 
     for address in addresses {
       (was, now) = (earlier.resolve(address), election.redirects.resolve(address))
-      if was != now and (known.has(was) or known.has(now)) { expect changed.has(address) }
+      if was != now and (all_pages.has(was) or all_pages.has(now)) { expect changed.has(address) }
     }
   }
 }
@@ -155,11 +155,11 @@ test "a folder whose votes were all withdrawn casts none" {
   ])
   held: List<PageAddress> = ["/a/b/d/2".bytes, "/a/b/d/3".bytes]
   pages = homes.keys() + homes.values() + held
-  var known = Outline()
-  for page in pages { known.add(page) }
+  var all_pages = Outline()
+  for page in pages { all_pages.add(page) }
 
   var election = Election(homes)
   expect election.redirects.resolve("/") == "/k/".bytes
-  _ = election.hold(held, known)
+  _ = election.recount(held, all_pages)
   expect election.redirects.resolve("/") == "/".bytes
 }

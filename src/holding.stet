@@ -57,7 +57,7 @@ fn Search.new(pages: [PageAddress], homes: Homes) -> Search {
 // Returns the pages and folders whose routes may have changed.
 fn Search.hold(edit self, pages: [PageAddress]) -> List<Address> {
   @held.extend(pages)
-  changed = @election.hold(pages, @known)
+  changed = @election.recount(pages, @known)
   changed + changed.flat_map(address => @watchers.swap_remove(address)?.keys() else [])
 }
 
