@@ -1,8 +1,10 @@
-// Works out which pages with no home have to be held at their addresses.
+// Searches for the homeless pages that have to be held, for redirecting.stet, which checks the
+// answer.
 //
 // Holding the pages that one rule misleads can hand their folder to a rival rule that misleads
-// others, and that can go on for hundreds of rounds. So a round only follows the routes that the
-// last one changed, and only into the folders where they could still meet a page or a rule.
+// others, and that can go on for hundreds of rounds. Making the whole table for each would take
+// minutes. So a round recounts the election, follows just the routes that this changed, and only
+// goes into the folders where they could still meet a page or a rule.
 import ./compaction { Election, Homes }
 import ./outline { Outline }
 import ./redirects { Address, PageAddress, folders_above, most_redirects }
@@ -13,7 +15,7 @@ type Route = List<Address>
 type Search {
   homes: read Homes,
   homeless: Outline,
-  known: Outline,  // every page and every home
+  all_pages: Outline,  // those with a home or without, and the homes themselves
   election: Election,
   held: Set<PageAddress> = Set(),
   routes: Map<Address, Route> = Map(),           // each folder's, when it was last followed
@@ -32,7 +34,7 @@ pub fn pages_to_hold(
 ) -> Set<PageAddress> {
   var search = Search(homeless, homes)
 
-  // Any other address starts out along with the folder above it.
+  // Nobody is misled without a folder's rule, so the first round starts from each of those.
   var suspects = search.election.redirects.rules.keys()
   loop {
     misled = search.find_misled(suspects, misleads)
@@ -45,23 +47,24 @@ fn Search.new(pages: [PageAddress], homes: Homes) -> Search {
   var homeless = Outline()
   for page in pages { homeless.add(page) }
 
-  var known = copy homeless
+  var all_pages = copy homeless
   for page, home in homes {
-    known.add(page)
-    known.add(home)
+    all_pages.add(page)
+    all_pages.add(home)
   }
 
-  Search { homes, homeless, known, election: Election(homes) }
+  Search { homes, homeless, all_pages, election: Election(homes) }
 }
 
-// Returns the pages and folders whose routes may have changed.
+// Returns the next round's suspects: the pages and folders that are now sent somewhere else, and
+// those whose routes depended on them. Following a suspect has it watched again.
 fn Search.hold(edit self, pages: [PageAddress]) -> List<Address> {
   @held.extend(pages)
-  changed = @election.recount(pages, @known)
+  changed = @election.recount(pages, @all_pages)
   changed + changed.flat_map(address => @watchers.swap_remove(address)?.keys() else [])
 }
 
-// Looks at the suspects, and at whatever may have been taken along with them.
+// Follows the suspects, and whatever may have been taken along with them, and records their routes.
 fn Search.find_misled(
   edit self,
   take suspects: List<Address>,
@@ -77,12 +80,19 @@ fn Search.find_misled(
       if misleads(route[0], address) or misleads(route[route.size - 1], address) {
         misled.add(address)
       }
-    } else if @routes.put(address, route) != route {
-      // A name that's at none of the stops leads to no page, unless it has a rule of its own.
-      for stop in route {
-        for name in @homeless.shared_names(address, @known, stop) {
-          suspects.push(concat([address, name]))
-        }
+
+      continue
+    }
+
+    // If a folder goes the way that it did, what it takes along has been followed already.
+    earlier_route = @routes.put(address, route)
+    if earlier_route == route { continue }
+
+    // A name that's at none of the stops leads to no page, unless it has a rule of its own, and
+    // that rule makes it a suspect by itself.
+    for stop in route {
+      for name in @homeless.shared_names(address, @all_pages, stop) {
+        suspects.push(concat([address, name]))
       }
     }
   }
@@ -101,7 +111,8 @@ fn Search.route_of(self, address: Address) -> Route {
   route
 }
 
-// Where the whole table would send an address, with the pages' own rules too.
+// Where the whole table would send an address. The election has only the folders' rules, but the
+// pages' own would send each page home, so they needn't be worked out.
 fn Search.resolve(self, address: Address) -> Address {
   if @held.has(address) { return copy address }
   if @homes.get(address) is some(home) { return copy home }
@@ -110,10 +121,13 @@ fn Search.resolve(self, address: Address) -> Address {
 
 // Makes an address a suspect as soon as its route changes.
 fn Search.watch(edit self, address: [u8], route: Route) {
-  // Such a route can only come to matter by its own rule or its folder's route, which are followed.
-  if not route.any(stop => @known.has(stop)) { return }
+  // A route that stops at no page or folder misleads nobody, and needs no watching. It can only
+  // come to matter if the address's own rule or its folder's route changes, and both are followed
+  // anyway.
+  if not route.any(stop => @all_pages.has(stop)) { return }
 
-  // An election only tells of changes at known addresses, and a longer route may pass others.
+  // A recount only tells of changes at the addresses in `all_pages`, and a route with several stops
+  // may pass others. Those go where the folders above them do, so the folders are watched too.
   var watched = copy route
   if route.size > 1 {
     watched += folders_above(address) + route.flat_map(stop => folders_above(stop))

@@ -1,12 +1,11 @@
 // Compares a knowledge base before and after, and works out its redirects.
 part proofs/plan
 
-import ./compaction { Homes }
 import ./fates { Candidates, Fate, Findings }
-import ./holding
 import ./matching
 import ./pages { Page, Pages }
-import ./redirects { Address, PageAddress, Table }
+import ./redirecting { is_possible_successor, meets_no_stranger, table_for }
+import ./redirects { PageAddress, Table }
 import ./right_fates { are_edited, is_right, is_right_by_tracing }
 import ./skipping { Skipped }
 import ./successors {
@@ -220,146 +219,7 @@ pub fn make_plan(before: Pages, after: Pages, skipped: Skipped = Skipped {}) -> 
   Plan { findings, redirects }
 }
 
-spec fn is_possible_successor(successor: PageAddress, fate: Fate, findings: Findings) -> Bool {
-  fate is :ambiguous(lead) and findings.candidates.get(lead) is some(group) and group.has(successor)
-}
-
 spec fn may_have_become(to: PageAddress, address: PageAddress, findings: Findings) -> Bool {
   findings.fates.get(address) is some(fate)
     and (fate == :moved(to) or is_possible_successor(to, fate, findings))
-}
-
-// Each bookmark only leads to the same file or contents, whether in one step or for a browser.
-spec fn meets_no_stranger(redirects: Table, bookmarked: Pages, present: Pages) -> Bool {
-  every address, was in bookmarked {
-    every other, now in present {
-      if other != address
-          and (redirects.destination(address) == other or redirects.landing(address) == other) {
-        is_evidently(was, now)
-      }
-    }
-  }
-}
-
-fn table_for(findings: Findings, after: Pages, skipped: Skipped) -> Table {
-  proved require skipped.is_apart_from(after)
-  proved require every address, _ in findings.fates {
-    not skipped.before.has(address) and not skipped.after.has(address)
-  }
-
-  claim every address, fate in findings.fates {
-    if fate is :moved(to) { result.destination(address) == to }
-  }
-
-  claim every address, _ in after {
-    findings.fates.get(address) is some(:moved(_)) or result.destination(address) == address
-  }
-
-  claim every address, fate in findings.fates {
-    every other, _ in after {
-      if other != address and result.destination(address) == other {
-        fate is :moved(_) or is_possible_successor(other, fate, findings)
-      }
-    }
-  }
-
-  claim every address, fate in findings.fates {
-    every other, _ in after {
-      if other != address and result.landing(address) == other {
-        fate is :moved(_) or is_possible_successor(other, fate, findings)
-      }
-    }
-  }
-
-  claim every address, _ in skipped.after { result.destination(address) == address }
-  claim every address, fate in findings.fates {
-    every other, _ in skipped.after {
-      if result.destination(address) == other or result.landing(address) == other {
-        fate is :moved(_) or is_possible_successor(other, fate, findings)
-      }
-    }
-  }
-
-  claim meets_no_stranger(result, skipped.before, after)
-  claim meets_no_stranger(result, skipped.before, skipped.after)
-
-  // A page with no home costs no rule, unless a folder's rule would mislead its readers, at once or
-  // by way of another rule. Then it's held at its address. The table is made again, since one rule
-  // may hold a whole folder of them. Which pages to hold isn't proved, so each table is checked.
-  var homes = known_homes(findings, after, skipped)
-  loop {
-    invariant are_homes(homes, findings, after, skipped)
-
-    redirects = compaction.smallest_table(homes)
-    homeless =
-      (findings.fates.keys() + skipped.before.keys()).filter(address => not homes.has(address))
-    is_misleading = homeless.any(
-      address => misleads(redirects.resolve(address), address, findings, after, skipped)
-        or misleads(redirects.follow(address), address, findings, after, skipped)
-    )
-    if not is_misleading { return redirects }
-
-    held = holding.pages_to_hold(
-      homeless,
-      homes,
-      (to, address) => misleads(to, address, findings, after, skipped),
-    )
-    for address in homeless.filter(address => held.has(address)) {
-      invariant are_homes(homes, findings, after, skipped)
-
-      homes[address] = address
-    }
-  }
-}
-
-// Every page that's there or has moved has a home, and only one that moved has a new one.
-spec fn are_homes(homes: Homes, findings: Findings, after: Pages, skipped: Skipped) -> Bool {
-  (every address, _ in after { homes.has(address) })
-    and (every address, _ in skipped.after { homes.has(address) })
-    and (every address, fate in findings.fates {
-      if fate is :moved(to) { homes.get(address) == to }
-    })
-    and every address, home in homes {
-      home == address or findings.fates.get(address) is some(:moved(_))
-    }
-}
-
-fn known_homes(findings: Findings, after: Pages, skipped: Skipped) -> Homes {
-  claim are_homes(result, findings, after, skipped)
-
-  var homes = present_homes(after, skipped)
-  for address, fate in findings.fates {
-    if fate is :moved(to) { homes[address] = to }
-  }
-
-  homes
-}
-
-fn present_homes(after: Pages, skipped: Skipped) -> Homes {
-  claim every address, _ in after { result.has(address) }
-  claim every address, _ in skipped.after { result.has(address) }
-  claim every address, home in result { home == address }
-
-  var homes = Homes()
-  for address, _ in after { homes[address] = address }
-  for address, _ in skipped.after { homes[address] = address }
-  homes
-}
-
-// Whether there's a page at `destination` that isn't a possible successor of the one that was
-// surveyed at `address`. A skipped page has none, so only its own file or contents will do.
-fn misleads(
-  destination: Address,
-  address: PageAddress,
-  findings: Findings,
-  after: Pages,
-  skipped: Skipped,
-) -> Bool {
-  now = after.get(destination) else skipped.after.get(destination) else return false
-  if skipped.before.get(address) is some(was) {
-    return now.identity() != was.identity() and now.contents != was.contents
-  }
-
-  not (findings.fates[address] is :ambiguous(lead)
-    and findings.possible_successors(lead).has(destination))
 }
