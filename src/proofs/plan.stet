@@ -38,36 +38,9 @@ proof fn sure_move_is_found(
 proof fn sure_moves(before: Pages, after: Pages) {
   claim every address, was in before {
     every to, now in after {
-      if not after.has(address)
-          and not before.has(to)
-          and is_own_file(was, now, before)
-          and every other, page in after { other == to or not is_same_file(was, page) } {
-        is_sure_move(to, address, was, before, after)
-      }
-    }
-  }
-
-  claim every address, was in before {
-    every to, _ in after {
-      if after.get(address) is some(occupant)
-          and is_unedited(occupant, before)
-          and was.born is not none
-          and is_renamed_to(to, was, before, after)
-          and every other, page in after { other == to or not is_same_file(was, page) } {
-        is_sure_move(to, address, was, before, after)
-      }
-    }
-  }
-
-  claim every address, was in before {
-    every to, now in after {
-      if not after.has(address)
-          and not before.has(to)
-          and was.contents == now.contents
-          and (not were_shared(was.contents, before)
-            or (was.contents is :hashed(_) and name_in(to) == name_in(address)))
-          and (every _, page in before { not is_same_file(page, now) })
-          and every other, page in after { other == to or not is_evidently(was, page) } {
+      if is_plain_rename(address, was, to, now, before, after)
+          or is_displaced_to(address, was, to, before, after)
+          or is_plain_copy(address, was, to, now, before, after) {
         is_sure_move(to, address, was, before, after)
       }
     }
@@ -77,11 +50,38 @@ proof fn sure_moves(before: Pages, after: Pages) {
 proof fn keepers_have_own_lines(before: Pages, after: Pages) {
   claim every address, _ in before {
     every to, now in after {
-      if keeps_text(to, address, before, after) {
-        any line in now.lines {
-          every from, page in before { page.lines.has(line) == (from == address) }
-        }
-      }
+      if keeps_text(to, address, before, after) { has_own_line(now, address, before) }
+    }
+  }
+}
+
+proof fn look_alikes_share_successors(
+  address: PageAddress,
+  other: PageAddress,
+  before: Pages,
+  after: Pages,
+  findings: Findings,
+) {
+  require before.has(address), before.has(other)
+  require every from, was in before {
+    findings.fates.get(from) is some(fate)
+      and is_right(fate, from, was, before, after, findings.candidates)
+  }
+
+  claim if are_alike_with_no_birth(before[address], before[other])
+      and is_traced(address, before[address], before, after)
+      and not after.has(other) {
+    every to, _ in after {
+      if may_have_become(to, address, findings) { may_have_become(to, other, findings) }
+    }
+  }
+
+  // Neither has a file of its own, so both go by their contents alone.
+  if address != other and are_alike_with_no_birth(before[address], before[other]) {
+    prove is_look_alike(before[address], before) and is_look_alike(before[other], before)
+    prove every to: PageAddress {
+      is_successor(to, before[address], before, after)
+        == is_successor(to, before[other], before, after)
     }
   }
 }
