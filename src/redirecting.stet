@@ -75,9 +75,9 @@ pub fn table_for(findings: Findings, after: Pages, skipped: Skipped) -> Table {
   claim meets_no_stranger(result, skipped.before, after)
   claim meets_no_stranger(result, skipped.before, skipped.after)
 
-  // This loop is the check, and the claims rest on it alone, since no table leaves until it has
-  // passed. The first usually does, which saves setting up a search. Otherwise the search should
-  // find every page to hold, so that the second passes. A third means that it missed one.
+  // The search has a loop of its own, for its rounds. This one is the check that nobody is misled,
+  // so that no claim has to trust the search. The first table usually passes, which saves starting
+  // a search. Otherwise the second should, and there's only a third if the search missed a page.
   var homes = required_homes(findings, after, skipped)
   loop {
     invariant are_homes(homes, findings, after, skipped)
